@@ -10,12 +10,12 @@ const cat_sings = Sentence { subject: cat, verb: :sing }
 fn in_order(order: WordOrder) -> Text { say(Rules { ..plain_rules, order }, cat_sees_dog) }
 
 test in_order {
-  :sov => "miro wafun teli"
-  :svo => "miro teli wafun"
-  :vso => "teli miro wafun"
-  :vos => "teli wafun miro"
-  :ovs => "wafun teli miro"
-  :osv => "wafun miro teli"
+  :sov => "miro balon teli"
+  :svo => "miro teli balon"
+  :vso => "teli miro balon"
+  :vos => "teli balon miro"
+  :ovs => "balon teli miro"
+  :osv => "balon miro teli"
 }
 
 fn with_case(case: Case) -> (Text, Text) {
@@ -24,9 +24,9 @@ fn with_case(case: Case) -> (Text, Text) {
 }
 
 test with_case {
-  :accusative => ("miro wafun teli", "miro lalo")
-  :ergative   => ("miron wafu teli", "miro lalo")
-  :nominative => ("miron wafu teli", "miron lalo")
+  :accusative => ("miro balon teli", "miro lalo")
+  :ergative   => ("miron balo teli", "miro lalo")
+  :nominative => ("miron balo teli", "miron lalo")
 }
 
 test "the past and future always have an ending, and the present may" {
@@ -37,11 +37,11 @@ test "the past and future always have an ending, and the present may" {
 
 test "an adjective stands beside its noun, and may repeat its endings" {
   sentence = Sentence { ..cat_sees_dog, object: Phrase { ..dogs, adjective: :big } }
-  expect say(plain_rules, sentence) == "miro gomo wafukin teli"
+  expect say(plain_rules, sentence) == "miro gomo balokin teli"
   expect say(Rules { ..plain_rules, adjective_precedes_noun: false }, sentence)
-    == "miro wafukin gomo teli"
+    == "miro balokin gomo teli"
   expect say(Rules { ..plain_rules, adjective_agreement: :number }, sentence)
-    == "miro gomoki wafukin teli"
+    == "miro gomoki balokin teli"
 
   rules = Rules {
     ..plain_rules,
@@ -49,7 +49,7 @@ test "an adjective stands beside its noun, and may repeat its endings" {
     plural_precedes_case: false,
   }
 
-  expect say(rules, sentence) == "miro gomonki wafunki teli"
+  expect say(rules, sentence) == "miro gomonki balonki teli"
 }
 
 // Returns the verb with a plural subject, and then with a plural object.

@@ -20,7 +20,7 @@ pub const plain_rules = Rules {
 pub fn sample_grammar(rules: Rules = plain_rules) -> Grammar {
   spellings: List<(Part, Text)> = [
     (:noun(:cat), "miro"),
-    (:noun(:dog), "wafu"),
+    (:noun(:dog), "balo"),
     (:verb(:see), "teli"),
     (:verb(:sing), "lalo"),
     (:adjective(:big), "gomo"),

@@ -1,0 +1,145 @@
+// Invents a language: its rules, what it has words for, and how they're spelled.
+import random { Rng }
+import ./grammar { Ending, Grammar, Lexicon, Part, Rules }
+import ./sentence { Adjective, Noun, Sentence, Tense, Verb, Vocabulary }
+
+pub data Language { name: Text, vocabulary: Vocabulary, grammar: Grammar }
+
+// What a language's words look like. In a pattern, C is a consonant, V is a vowel and N is the
+// consonant that may close a syllable. There are no sound changes, so each style's endings have to
+// be easy to say after any of its stems.
+table Style | stem_patterns: Str | ending_patterns: Str {
+  open      | "CVCV CVCV CVNCV"  | "CV"
+  closed    | "CVC CVC CVCVC"    | "VC"
+  mixed     | "CVN CVCV CVCVN"   | "CV CV CVN"
+}
+
+type Sounds { style: Style, consonants: List<u8>, vowels: List<u8>, closer: u8 }
+
+// There's no c, q or x, since readers of English disagree on how to say them.
+const all_consonants = "bdfghjklmnprstvwyz"
+const vowel_sets: List<Text> = ["aiu", "aeio", "aeiu", "aeiou", "aeiou"]
+
+// The sheet may be handed to children. This is a courtesy, and no list could be complete.
+const rude_pieces = """
+  anal anus boner bum dago dik dildo dyke fag fak fap fart fuk gay homo jap jew jiz kike kok kum
+  kunt nazi neg nig paki pedo penis pis porn puta rape semen sod tard tit turd vag wank wog wop
+  """
+
+fn pick<T: Copy>(edit rng: Rng, items: [T]) -> T {
+  rng.choice(items) else panic("there's always something to choose from")
+}
+
+// A language has at most one kind of agreement, since two are a lot for a beginner. Rivals may
+// still have both.
+fn invent_rules(edit rng: Rng) -> Rules {
+  rules = pick(edit rng, grammar.repertoire())
+  match rng.below(5) {
+    0 => Rules { ..rules, adjective_agreement: :bare, verb_agreement: :absent }
+    1 | 2 => Rules { ..rules, adjective_agreement: :bare }
+    else => Rules { ..rules, verb_agreement: :absent }
+  }
+}
+
+fn invent_vocabulary(edit rng: Rng) -> Vocabulary {
+  nouns = rng.sample(Noun.all, 4)
+  transitive = rng.sample(Verb.all.filter(verb => verb.takes_object), 2)
+  intransitive = rng.sample(Verb.all.filter(verb => not verb.takes_object), 2)
+  Vocabulary { nouns, verbs: transitive + intransitive, adjectives: rng.sample(Adjective.all, 2) }
+}
+
+fn stems_of(vocabulary: Vocabulary) -> List<Part> {
+  vocabulary.nouns.map(noun => Part.noun(noun))
+    + vocabulary.verbs.map(verb => Part.verb(verb))
+    + vocabulary.adjectives.map(adjective => Part.adjective(adjective))
+}
+
+fn endings_of(rules: Rules) -> List<Part> {
+  var endings: List<Ending> = [:plural, :case]
+  for tense in Tense.all {
+    if tense != :present or rules.marks_present { endings.push(:tense(tense)) }
+  }
+
+  if rules.verb_agreement != :absent { endings.push(:agreement) }
+  endings.map(ending => Part.ending(ending))
+}
+
+fn invent_sounds(edit rng: Rng, consonant_count: Size) -> Sounds {
+  Sounds {
+    style: pick(edit rng, Style.all),
+    consonants: rng.sample(all_consonants.bytes, consonant_count),
+    vowels: copy pick(edit rng, vowel_sets).bytes,
+    closer: pick(edit rng, "lnnrs".bytes),
+  }
+}
+
+// Fills in one of the patterns, with `first` as its first consonant.
+fn Sounds.coin(self, edit rng: Rng, patterns: Str, first: u8) -> Text {
+  var letters = "", unused: u8? = first
+  for kind in pick(edit rng, patterns.words().list()).bytes {
+    letters.push(match kind {
+      'C' => unused.take() else pick(edit rng, @consonants)
+      'V' => pick(edit rng, @vowels)
+      else => @closer
+    })
+  }
+
+  letters
+}
+
+// Gives each part a different first consonant, so that they're easy to tell apart.
+fn Sounds.coin_each(self, edit rng: Rng, patterns: Str, count: Size) -> List<Text> {
+  require count <= @consonants.size
+
+  var spellings = List<Text>()
+  for first in rng.sample(@consonants, count) { spellings.push(@coin(edit rng, patterns, first)) }
+  spellings
+}
+
+fn is_rude(word: Str) -> Bool { rude_pieces.words().any(piece => word.contains(piece)) }
+
+// A stem such as "dog" would mislead, since it would mean something else.
+fn is_english(stem: Str) -> Bool {
+  Noun.from_name(stem) is not none
+    or Adjective.from_name(stem) is not none
+    or Verb.all.any(verb => verb.name == stem or verb.past == stem)
+}
+
+fn is_usable(stems: [Text], endings: [Text]) -> Bool {
+  // A beginner would take an ending's letters inside a stem for the ending.
+  has_false_ending = stems.any(stem => endings.any(ending => stem.contains(ending)))
+  if has_false_ending or stems.any(stem => is_english(stem)) { return false }
+
+  // A rude word may only appear once the parts are joined.
+  not stems.any(stem => {
+    endings.any(first => endings.any(second => is_rude("{stem}{first}{second}")))
+  })
+}
+
+pub fn invent(edit rng: Rng) -> Language {
+  rules = invent_rules(edit rng)
+  vocabulary = invent_vocabulary(edit rng)
+  stem_parts = stems_of(vocabulary)
+  ending_parts = endings_of(rules)
+  sounds = invent_sounds(edit rng, stem_parts.size + 2)
+  loop {
+    stems = sounds.coin_each(edit rng, sounds.style.stem_patterns, stem_parts.size)
+    endings = sounds.coin_each(edit rng, sounds.style.ending_patterns, ending_parts.size)
+    name = sounds.coin(edit rng, "CVCVCV CVNCVCV CVCVNCV", pick(edit rng, sounds.consonants))
+    if is_rude(name) or not is_usable(stems, endings) { continue }
+
+    var lexicon = Lexicon()
+    for at, part in stem_parts { lexicon[part] = stems[at] }
+    for at, part in ending_parts { lexicon[part] = endings[at] }
+    return Language {
+      name: "{name[..1].upper_ascii()}{name[1..]}",
+      vocabulary,
+      grammar: Grammar { rules, lexicon },
+    }
+  }
+}
+
+// Returns the words that say `sentence`, which has to keep to the language's vocabulary.
+pub fn Language.say(self, sentence: Sentence) -> List<Text> {
+  @grammar.translate(sentence) else panic("a language spells every part of its own sentences")
+}

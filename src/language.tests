@@ -1,0 +1,30 @@
+fn from_seed(seed: u64) -> Language {
+  var rng = random.new(seed)
+  invent(edit rng)
+}
+
+test "a language says each of its sentences in a different way, and politely" (seed: u64) {
+  language = from_seed(seed)
+  said = language.vocabulary.sentences().map(sentence => language.say(sentence))
+  expect Set.of(said).size == said.size
+  for word in Set.of(said.flat_map(words => words)) {
+    expect word.bytes.all(letter => letter is 'a'..='z')
+    expect not is_rude(word)
+  }
+}
+
+test "seeds give different languages, with every order and case, and never two agreements" {
+  languages = List.filled_by(60, seed => from_seed(u64(seed)))
+  rules = languages.map(language => language.grammar.rules)
+  expect Set.of(languages.map(language => language.name)).size == 60
+  expect Set.of(rules.map(each => each.order)).size == 6
+  expect Set.of(rules.map(each => each.case)).size == 3
+  expect rules.all(each => each.adjective_agreement == :bare or each.verb_agreement == :absent)
+}
+
+test is_usable {
+  ["miro", "balo"], ["ki", "da"] => true
+  ["miro", "daru"], ["ki", "da"] => false  // "da" is inside a stem.
+  ["mir", "dog"], ["ik", "ad"]   => false  // "dog" is English.
+  ["mira", "balo"], ["pe", "da"] => false  // "mira" and "pe" are rude together.
+}
