@@ -1,0 +1,14 @@
+import ./samples { cat, cats, dog, dogs }
+
+test "each difference is one change, and so is a swap of subject and object" {
+  base = Sentence { subject: cat, verb: :see, object: dogs }
+  expect changes(base, base) == 0
+  expect changes(base, Sentence { ..base, tense: :past }) == 1
+  expect changes(base, Sentence { ..base, subject: cats, object: dog }) == 2
+  expect changes(base, Sentence { ..base, subject: dogs, object: cat }) == 1
+  expect changes(base, Sentence { subject: cat, verb: :sing }) == 2
+}
+
+test "the count is the same both ways" (a: Sentence, b: Sentence) {
+  expect changes(a, b) == changes(b, a)
+}

@@ -1,0 +1,130 @@
+// Chooses a puzzle's tests, and examples that settle them. These choices only make a puzzle better
+// or worse. Whether a test may be posed is decided in fairness.stet.
+import random { Rng }
+import ./contrast
+import ./fairness { Evidence }
+import ./grammar { Grammar, Rules, Shape }
+import ./language { Language }
+import ./sentence { Sentence }
+import ./solver { Pair }
+
+const test_count = 6
+const intransitive_test_count = 2
+
+// A beginner can follow this many changes between two examples.
+const easy_changes = 2
+
+// Contrasts are scored against a sample of the rivals, since there can be thousands.
+const rival_sample_size = 24
+
+// "The cat sees the cat" would be puzzling in English, and two adjectives make a long sentence.
+fn is_natural(sentence: Sentence) -> Bool {
+  object = sentence.object else return true
+  object.noun != sentence.subject.noun
+    and (object.adjective is none or sentence.subject.adjective is none)
+}
+
+// Returns the sentences that a puzzle may use, in a random order.
+pub fn candidates(edit rng: Rng, tongue: Language) -> List<Pair> {
+  var sentences = tongue.vocabulary.sentences().filter(sentence => is_natural(sentence))
+  rng.shuffle(edit sentences)
+  sentences.map(sentence => Pair { sentence, words: tongue.say(sentence) })
+}
+
+fn part_count(rules: Rules, pair: Pair) -> Int {
+  rules.shapes(pair.sentence).sum(shape => shape.size)
+}
+
+// Returns varied tests that together use the whole language, with the shortest first.
+pub fn choose_tests(edit rng: Rng, truth: Grammar, pool: [Pair]) -> List<Pair> {
+  intransitive = pool.filter(pair => pair.sentence.object is none)
+  transitive = pool.filter(pair => pair.sentence.object is not none)
+  loop {
+    var tests = rng.sample(intransitive, intransitive_test_count)
+    tests.append(rng.sample(transitive, test_count - intransitive_test_count))
+    is_varied = tests.all(
+      a => tests.all(b => a == b or contrast.changes(a.sentence, b.sentence) > easy_changes)
+    )
+    has_plain_tests =
+      tests.count(test => test.words.size == if test.sentence.object is none { 2 } else { 3 }) >= 2
+    if is_varied
+        and has_plain_tests
+        and fairness.parts_of(truth.rules, tests).size == truth.lexicon.size {
+      return tests.sorted_by(test => part_count(truth.rules, test))
+    }
+  }
+}
+
+// Counts the tests that could be answered by copying whole words from the examples.
+fn giveaways(tests: [Pair], examples: [Pair], extra: Pair) -> Int {
+  tests.count(test => {
+    test.words.all(
+      word => extra.words.has(word) or examples.any(example => example.words.has(word))
+    )
+  })
+}
+
+// Returns the most useful sentence that's an easy contrast with one of the examples, or failing
+// that, the nearest that's of any use.
+fn best_contrast(pool: [Pair], tests: [Pair], examples: [Pair], gain: fn(Pair) -> Int) -> Pair? {
+  distances = pool.map(pair => {
+    examples.map(example => contrast.changes(example.sentence, pair.sentence)).min() else 0
+  })
+
+  for reach in easy_changes..=max(distances.max() else 0, easy_changes) {
+    var scored = List<(Int, Int, Int, Int)>()
+    for at, pair in pool {
+      if max(distances[at], easy_changes) != reach or tests.has(pair) { continue }
+      gained = gain(pair)
+      if gained > 0 {
+        scored.push((giveaways(tests, examples, pair), -gained, distances[at], at))
+      }
+    }
+
+    if scored.min() is some((_, _, _, at)) { return pool[at] }
+  }
+
+  none
+}
+
+// Starts from the plainest sentence with an object, and adds contrasts until every part of the
+// tests has been shown.
+fn introduce_parts(rules: Rules, pool: [Pair], tests: [Pair]) -> List<Pair> {
+  opener = pool
+      .filter(pair => pair.sentence.object is not none and not tests.has(pair))
+      .min_by(pair => (part_count(rules, pair), pair.sentence.tense != :present))
+    else panic("there are more sentences than tests")
+
+  needed = fairness.parts_of(rules, tests)
+  var examples: List<Pair> = [opener]
+  loop {
+    shown = fairness.word_shapes(rules, examples)
+    wanted = needed.filter(part => fairness.missing_sightings(part, shown) > 0)
+    if wanted.is_empty() { return examples }
+
+    missing = wanted.sum(part => fairness.missing_sightings(part, shown))
+    next = best_contrast(pool, tests, examples, pair => {
+      after: List<Shape> = shown + rules.shapes(pair.sentence)
+      missing - wanted.sum(part => fairness.missing_sightings(part, after))
+    })
+
+    examples.push(next else return examples)
+  }
+}
+
+// Adds contrasts until all the grammars that fit agree on the tests, or no sentence would help.
+pub fn choose_examples(edit rng: Rng, rules: Rules, pool: [Pair], tests: [Pair]) -> Evidence {
+  var evidence = Evidence(introduce_parts(rules, pool, tests))
+  loop {
+    dissenters =
+      evidence.rivals.filter(rival => tests.any(test => solver.dissent(rival, test) is not none))
+    if dissenters.is_empty() { return evidence }
+
+    sample = rng.sample(dissenters, rival_sample_size)
+    next = best_contrast(pool, tests, evidence.examples, pair => {
+      sample.count(rival => rival.translate(pair.sentence) != pair.words)
+    })
+
+    evidence.add(next else return evidence)
+  }
+}
