@@ -74,7 +74,7 @@ fn best_contrast(pool: [Pair], tests: [Pair], examples: [Pair], gain: fn(Pair) -
   for reach in easy_changes..=max(distances.max() else 0, easy_changes) {
     var scored = List<(Int, Int, Int, Int)>()
     for at, pair in pool {
-      if max(distances[at], easy_changes) != reach or tests.has(pair) { continue }
+      if max(distances[at], easy_changes) != reach { continue }
       gained = gain(pair)
       if gained > 0 {
         scored.push((giveaways(tests, examples, pair), -gained, distances[at], at))
@@ -91,7 +91,7 @@ fn best_contrast(pool: [Pair], tests: [Pair], examples: [Pair], gain: fn(Pair) -
 // tests has been shown.
 fn introduce_parts(rules: Rules, pool: [Pair], tests: [Pair]) -> List<Pair> {
   opener = pool
-      .filter(pair => pair.sentence.object is not none and not tests.has(pair))
+      .filter(pair => pair.sentence.object is not none)
       .min_by(pair => (part_count(rules, pair), pair.sentence.tense != :present))
     else panic("there are more sentences than tests")
 
@@ -113,6 +113,7 @@ fn introduce_parts(rules: Rules, pool: [Pair], tests: [Pair]) -> List<Pair> {
 }
 
 // Adds contrasts until all the grammars that fit agree on the tests, or no sentence would help.
+// `pool` has the sentences that may be examples, so it mustn't have any test.
 pub fn choose_examples(edit rng: Rng, rules: Rules, pool: [Pair], tests: [Pair]) -> Evidence {
   var evidence = Evidence(introduce_parts(rules, pool, tests))
   loop {

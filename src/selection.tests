@@ -9,7 +9,7 @@ test "the tests use the whole language, and the examples are contrasts that sett
   expect Set.of(tests).size == 6
   expect Set.of(fairness.parts_of(rules, tests)) == Set.of(tongue.grammar.lexicon.keys())
 
-  evidence = choose_examples(edit rng, rules, pool, tests)
+  evidence = choose_examples(edit rng, rules, pool.filter(pair => not tests.has(pair)), tests)
   examples = evidence.examples
   expect tests.all(test => evidence.doubt(rules, test) is none and not examples.has(test))
   for at in 1..examples.size {

@@ -24,9 +24,15 @@ fn add_splits(edit found: List<Lexicon>, take lexicon: Lexicon, parts: [Part], l
   }
 
   // The last part has to take all the letters that are left.
-  shortest = if parts.size == 1 { max(letters.size, 1) } else { 1 }
-  for size in shortest..letters.size + 1 {
-    var guess = lexicon
+  if parts.size == 1 {
+    if letters.is_empty() { return }
+    lexicon[part] = letters
+    found.push(lexicon)
+    return
+  }
+
+  for size in 1..letters.size {
+    var guess = copy lexicon
     guess[part] = letters[..size]
     add_splits(edit found, guess, parts[1..], letters[size..])
   }
@@ -48,10 +54,13 @@ fn equations(rules: Rules, examples: [Pair]) -> List<Equation>? {
 fn fitting_lexicons(start: Grammar, examples: [Pair]) -> List<Lexicon> {
   var unsolved = equations(start.rules, examples) else return []
 
-  // Words with few parts need few guesses, and rule out most wrong rules at once.
-  unsolved.sort_by(equation => equation.parts.size)
   var lexicons: List<Lexicon> = [start.lexicon]
-  for equation in unsolved {
+  while lexicons.first() is some(known) {
+    // Every guess is put off for as long as possible, or a wrong one would multiply before it's
+    // found out. The lexicons all have the same parts, so the first stands for the rest.
+    next =
+      unsolved.find_min_by(equation => equation.parts.count(part => not known.has(part))) else break
+    equation = unsolved.swap_remove(next)
     var found = List<Lexicon>()
     for lexicon in take lexicons {
       add_splits(edit found, lexicon, equation.parts, equation.word)

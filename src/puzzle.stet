@@ -1,0 +1,82 @@
+// Puts a puzzle together from a seed, with just enough examples and only fair tests.
+import random
+import ./fairness { Doubt, Evidence }
+import ./grammar { Rules }
+import ./language { Language }
+import ./selection
+import ./solver { Pair }
+
+pub data Withheld { test: Pair, doubt: Doubt }
+
+pub type Puzzle {
+  pub readonly seed: u64,
+  pub readonly language: Language,
+  pub readonly examples: List<Pair>,
+  pub readonly tests: List<Pair>,
+  pub readonly withheld: List<Withheld>,
+}
+
+// So few examples were allowed that every test had to be withheld.
+pub data NoFairTest { fewest_examples: Size }
+
+fn is_enough(rules: Rules, examples: [Pair], tests: [Pair]) -> Bool {
+  // The search is slowest when the examples show too little, which is quick to see.
+  if tests.any(test => fairness.unshown_part(rules, examples, test) is not none) { return false }
+
+  evidence = Evidence(examples)
+  tests.all(test => evidence.doubt(rules, test) is none)
+}
+
+// The early examples are the plainest, so this tries the latest first.
+fn find_spare(rules: Rules, examples: [Pair], tests: [Pair]) -> Int? {
+  for at in reverse 0..examples.size {
+    if is_enough(rules, examples[..at] + examples[at + 1..], tests) { return at }
+  }
+
+  none
+}
+
+// A later contrast can do an earlier one's work, so this drops those that no fair test needs.
+fn just_enough(rules: Rules, chosen: Evidence, tests: [Pair]) -> List<Pair> {
+  fair = tests.filter(test => chosen.doubt(rules, test) is none)
+  var examples = copy chosen.examples
+  while find_spare(rules, examples, fair) is some(at) { examples.remove(at) }
+  examples
+}
+
+// This is the only way to make a Puzzle, and it trusts nothing about how the sentences were chosen.
+fn pose(seed: u64, tongue: Language, examples: [Pair], candidates: [Pair]) -> Puzzle {
+  evidence = Evidence(examples)
+  var tests = List<Pair>(), withheld = List<Withheld>()
+  for test in candidates {
+    match evidence.doubt(tongue.grammar.rules, test) {
+      none => tests.push(test)
+      some(doubt) => withheld.push(Withheld { test, doubt })
+    }
+  }
+
+  Puzzle { seed, language: tongue, examples, tests, withheld }
+}
+
+pub fn make(seed: u64, max_examples: Size? = none) -> Puzzle {
+  var rng = random.new(seed)
+  tongue = language.invent(edit rng)
+  rules = tongue.grammar.rules
+  var pool = selection.candidates(edit rng, tongue)
+  tests = selection.choose_tests(edit rng, tongue.grammar, pool)
+  pool.retain(pair => not tests.has(pair))
+
+  // While there are too many examples, give up on teaching the longest test.
+  var sizes = List<Size>()
+  for count in reverse 1..tests.size + 1 {
+    chosen = selection.choose_examples(edit rng, rules, pool, tests[..count])
+    puzzle = pose(seed, tongue, just_enough(rules, chosen, tests[..count]), tests)
+    if puzzle.tests.is_empty() { continue }
+
+    is_too_long = max_examples is some(limit) and puzzle.examples.size > limit
+    if not is_too_long { return puzzle }
+    sizes.push(puzzle.examples.size)
+  }
+
+  fail NoFairTest { fewest_examples: sizes.min() else panic("enough contrasts settle some test") }
+}

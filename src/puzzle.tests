@@ -1,0 +1,69 @@
+import ./grammar { Grammar, Part }
+import ./samples { cat, cats, dog, dogs, sample_grammar }
+import ./sentence { Phrase, Sentence, Vocabulary }
+
+fn parts_in(rules: Rules, pair: Pair) -> List<Part> {
+  rules.shapes(pair.sentence).flat_map(shape => shape)
+}
+
+// Checks the rules in NOTES.md that are about a puzzle's sentences.
+fn expect_sound(puzzle: Puzzle) {
+  truth = puzzle.language.grammar
+  shown = puzzle.examples.flat_map(example => parts_in(truth.rules, example))
+  for pair in puzzle.examples + puzzle.tests { expect truth.translate(pair.sentence) == pair.words }
+  for test in puzzle.tests {
+    expect parts_in(truth.rules, test).all(part => shown.has(part))
+    expect puzzle.examples.all(example => example.sentence != test.sentence)
+  }
+
+  for at in 0..puzzle.examples.size {
+    fewer = puzzle.examples[..at] + puzzle.examples[at + 1..]
+    expect not pose(puzzle.seed, puzzle.language, fewer, puzzle.tests).withheld.is_empty()
+  }
+}
+
+test "a puzzle poses all six tests, and needs each of its examples" (seed: u64) {
+  puzzle = make(seed)
+  expect puzzle.tests.size == 6 and puzzle.withheld.is_empty()
+  expect_sound(puzzle)
+}
+
+test "with fewer examples, the tests that they don't settle are withheld" {
+  (seed, fewer) = each((u64(1), 1), (2, 1), (2, 2), (3, 1), (3, 2))
+  limit = make(seed).examples.size - fewer
+  puzzle = make(seed, limit)
+  expect puzzle.examples.size <= limit
+  expect puzzle.tests.size < 6 and puzzle.tests.size + puzzle.withheld.size == 6
+  expect_sound(puzzle)
+}
+
+test "a limit that the puzzle already meets changes nothing" {
+  full = make(5)
+  expect make(5, full.examples.size) == full
+}
+
+test "a seed whose wrong guesses once multiplied for many seconds" { expect_sound(make(114)) }
+
+test "with too few examples for any test, the failure says how many would do" {
+  expect make(1, each(0, 1, 4)) fails NoFairTest { fewest_examples: 5 }
+  expect make(1, 5) succeeds
+}
+
+test "a test is withheld if two grammars that fit would order its endings differently" {
+  vocabulary = Vocabulary { nouns: [:cat, :dog], verbs: [:see, :sing], adjectives: [] }
+  tongue = Language { name: "Sample", vocabulary, grammar: sample_grammar() }
+  sentences: List<Sentence> = [
+    Sentence { subject: cat, verb: :sing },
+    Sentence { subject: dogs, verb: :sing },
+    Sentence { subject: cats, verb: :see, object: dog },
+    Sentence { subject: dog, verb: :see, object: cat },
+    Sentence { subject: cats, verb: :sing },
+    Sentence { subject: dog, verb: :see, object: cats },
+  ]
+
+  pairs = sentences.map(sentence => Pair { sentence, words: tongue.say(sentence) })
+  puzzle = pose(0, tongue, pairs[..4], pairs[4..])
+  expect puzzle.tests == [pairs[4]]
+  expect puzzle.withheld.map(each => each.test) == [pairs[5]]
+  expect puzzle.withheld[0].doubt is :disputed(_)
+}
