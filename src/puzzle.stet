@@ -80,3 +80,21 @@ pub fn make(seed: u64, max_examples: Size? = none) -> Puzzle {
 
   fail NoFairTest { fewest_examples: sizes.min() else panic("enough contrasts settle some test") }
 }
+
+pub type Direction = into_english | from_english
+
+pub data Question { letter: Text, direction: Direction, answer: Pair }
+
+// Returns the tests as the sheet and the key list them. They're dealt out in turn, so that each
+// direction gets both short and long ones.
+pub fn Puzzle.questions(self) -> List<Question> {
+  var questions = List<Question>()
+  for direction in Direction.all {
+    for at in Int(direction)..@tests.size by 2 {
+      letter = "{Char(u8('A' + questions.size))}"
+      questions.push(Question { letter, direction, answer: @tests[at] })
+    }
+  }
+
+  questions
+}

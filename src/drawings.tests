@@ -1,0 +1,32 @@
+// Reads back what a page says, for the tests of several modules.
+
+pub data Written { x: Int, y: Int, font_size: Int, anchor: Text, words: Text }
+
+fn attribute(element: Str, name: Str) -> Text {
+  rest = element.cut_text(" {name}=\"").1 else panic("the element has no {name}")
+  copy rest.cut('"').0
+}
+
+fn number(element: Str, name: Str) -> Int {
+  attribute(element, name).to_int() else panic("{name} isn't a whole number")
+}
+
+pub fn height_of(svg: Str) -> Int { number(svg, "height") }
+
+// Returns the page's pieces of text, in the order that they were drawn.
+pub fn written_on(svg: Str) -> List<Written> {
+  svg.lines().filter(line => line.starts_with("<text ")).map(line => Written {
+    x: number(line, "x"),
+    y: number(line, "y"),
+    font_size: number(line, "font-size"),
+    anchor: attribute(line, "text-anchor"),
+    words: line.trim_suffix("</text>").cut_last('>').1 else panic("the tag doesn't end"),
+  })
+}
+
+// Returns the pieces of text that follow an example's number or a test's letter.
+pub fn after_marker(svg: Str, marker: Str) -> List<Text> {
+  pieces = written_on(svg).map(piece => piece.words)
+  at = pieces.find_where(piece => piece == marker) else panic("there's no marker {marker}")
+  copy pieces[at + 1..]
+}
