@@ -14,7 +14,8 @@
    translates it as the key does. Any other test is withheld.
 2. Every word and ending that I need for an answer appears in the examples.
 3. Every sentence, on the sheet and in the key, follows the same grammar exactly.
-4. No example is padding: without any one of them, some test would have to be withheld.
+4. No example is padding: without any one of them, some test would have to be withheld, or
+   another example would have nothing close to be compared with.
 5. The sheet doesn't give an answer away: no test is one of the examples.
 6. The key's labeled parts join up into exactly the words on the sheet.
 7. The same seed and options give me the same puzzle again.

@@ -1,6 +1,9 @@
 // Measures how far apart two sentences are, as a solver who compares them would see it.
 import ./sentence { Phrase, Sentence }
 
+// A beginner can follow this many changes between two examples.
+pub const easy_changes = 2
+
 fn count_true(differences: [Bool]) -> Int { differences.count(differs => differs) }
 
 fn phrase_changes(a: Phrase, b: Phrase) -> Int {
@@ -30,4 +33,9 @@ pub fn changes(a: Sentence, b: Sentence) -> Int {
   object = a.object else return in_place
   if b.object is none { return in_place }
   min(in_place, 1 + changes_in_place(Sentence { ..a, subject: object, object: a.subject }, b))
+}
+
+// Counts the sentences that have no other within easy reach to be compared with.
+pub fn isolated_count(sentences: [Sentence]) -> Int {
+  sentences.count(a => not sentences.any(b => a != b and changes(a, b) <= easy_changes))
 }

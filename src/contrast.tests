@@ -12,3 +12,12 @@ test "each difference is one change, and so is a swap of subject and object" {
 test "the count is the same both ways" (a: Sentence, b: Sentence) {
   expect changes(a, b) == changes(b, a)
 }
+
+test "a sentence is isolated if every other is more than two changes away" {
+  base = Sentence { subject: cat, verb: :sing }
+  near = Sentence { ..base, subject: dogs }
+  far = Sentence { subject: cats, verb: :see, tense: :past, object: dogs }
+  expect isolated_count([base, near]) == 0
+  expect isolated_count([base, near, far]) == 1
+  expect isolated_count([base, far]) == 2
+}

@@ -1,5 +1,6 @@
 // Puts a puzzle together from a seed, with just enough examples and only fair tests.
 import random
+import ./contrast
 import ./fairness { Doubt, Evidence }
 import ./grammar { Rules }
 import ./language { Language }
@@ -27,10 +28,18 @@ fn is_enough(rules: Rules, examples: [Pair], tests: [Pair]) -> Bool {
   tests.all(test => evidence.doubt(rules, test) is none)
 }
 
-// The early examples are the plainest, so this tries the latest first.
+fn isolated_count(examples: [Pair]) -> Int {
+  contrast.isolated_count(examples.map(example => example.sentence))
+}
+
+// An example that logic could do without is still kept if it's the only contrast for another. The
+// early examples are the plainest, so this tries the latest first.
 fn find_spare(rules: Rules, examples: [Pair], tests: [Pair]) -> Int? {
   for at in reverse 0..examples.size {
-    if is_enough(rules, examples[..at] + examples[at + 1..], tests) { return at }
+    fewer = examples[..at] + examples[at + 1..]
+    if isolated_count(fewer) <= isolated_count(examples) and is_enough(rules, fewer, tests) {
+      return at
+    }
   }
 
   none

@@ -16,9 +16,11 @@ fn expect_sound(puzzle: Puzzle) {
     expect puzzle.examples.all(example => example.sentence != test.sentence)
   }
 
+  expect isolated_count(puzzle.examples) == 0
   for at in 0..puzzle.examples.size {
     fewer = puzzle.examples[..at] + puzzle.examples[at + 1..]
-    expect not pose(puzzle.seed, puzzle.language, fewer, puzzle.tests).withheld.is_empty()
+    expect isolated_count(fewer) > 0
+      or not pose(puzzle.seed, puzzle.language, fewer, puzzle.tests).withheld.is_empty()
   }
 }
 
@@ -45,8 +47,8 @@ test "a limit that the puzzle already meets changes nothing" {
 test "a seed whose wrong guesses once multiplied for many seconds" { expect_sound(make(114)) }
 
 test "with too few examples for any test, the failure says how many would do" {
-  expect make(1, each(0, 1, 4)) fails NoFairTest { fewest_examples: 5 }
-  expect make(1, 5) succeeds
+  expect make(1, each(0, 1, 2)) fails NoFairTest { fewest_examples: 3 }
+  expect make(1, 3) succeeds
 }
 
 test "a test is withheld if two grammars that fit would order its endings differently" {

@@ -1,7 +1,7 @@
 // Chooses a puzzle's tests, and examples that settle them. These choices only make a puzzle better
 // or worse. Whether a test may be posed is decided in fairness.stet.
 import random { Rng }
-import ./contrast
+import ./contrast { easy_changes }
 import ./fairness { Evidence }
 import ./grammar { Grammar, Rules, Shape }
 import ./language { Language }
@@ -10,9 +10,6 @@ import ./solver { Pair }
 
 const test_count = 6
 const intransitive_test_count = 2
-
-// A beginner can follow this many changes between two examples.
-const easy_changes = 2
 
 // Contrasts are scored against a sample of the rivals, since there can be thousands.
 const rival_sample_size = 24
@@ -64,6 +61,12 @@ fn giveaways(tests: [Pair], examples: [Pair], extra: Pair) -> Int {
   })
 }
 
+// Counts the times that the examples have already used this sentence's subject and verb.
+fn repetitions(examples: [Pair], extra: Sentence) -> Int {
+  examples.count(example => example.sentence.subject.noun == extra.subject.noun)
+    + examples.count(example => example.sentence.verb == extra.verb)
+}
+
 // Returns the most useful sentence that's an easy contrast with one of the examples, or failing
 // that, the nearest that's of any use.
 fn best_contrast(pool: [Pair], tests: [Pair], examples: [Pair], gain: fn(Pair) -> Int) -> Pair? {
@@ -72,16 +75,23 @@ fn best_contrast(pool: [Pair], tests: [Pair], examples: [Pair], gain: fn(Pair) -
   })
 
   for reach in easy_changes..=max(distances.max() else 0, easy_changes) {
-    var scored = List<(Int, Int, Int, Int)>()
+    var scored = List<(Pair, [Int; 4])>()
     for at, pair in pool {
       if max(distances[at], easy_changes) != reach { continue }
       gained = gain(pair)
-      if gained > 0 {
-        scored.push((giveaways(tests, examples, pair), -gained, distances[at], at))
-      }
+      if gained <= 0 { continue }
+
+      // The lowest rank wins, and its earlier numbers matter more.
+      rank = [
+        giveaways(tests, examples, pair),
+        -gained,
+        distances[at],
+        repetitions(examples, pair.sentence),
+      ]
+      scored.push((pair, rank))
     }
 
-    if scored.min() is some((_, _, _, at)) { return pool[at] }
+    if scored.min_by(((_, rank)) => rank) is some((best, _)) { return best }
   }
 
   none
