@@ -1,0 +1,59 @@
+import ./grammar { Rules }
+import ./samples { dog, plain_rules, sample_grammar }
+import ./sentence { Sentence }
+
+test "a plain grammar is described" {
+  expect describe_rules(sample_grammar()) == [
+    "The word order is subject, then object, then verb.",
+    "The object, the one that something is done to, takes -n (the accusative case).",
+    "A plural noun takes -ki. In a word with both, that comes before -n.",
+    "An adjective comes before its noun, and never takes an ending.",
+    "A verb takes -da in the past, no tense ending in the present and -pu in the future.",
+  ]
+}
+
+test "a grammar that differs in every rule is described" {
+  rules = Rules {
+    order: :vos,
+    case: :ergative,
+    plural_precedes_case: false,
+    marks_present: true,
+    adjective_precedes_noun: false,
+    adjective_agreement: :number,
+    verb_agreement: :object_after_tense,
+  }
+
+  expect describe_rules(sample_grammar(rules)) == [
+    "The word order is verb, then object, then subject.",
+    "The subject takes -n, but only if it’s an agent who acts on an object (the ergative case).",
+    "A plural noun takes -ki. In a word with both, that comes after -n.",
+    "An adjective comes after its noun, and repeats the noun’s -ki, but not its -n.",
+    "A verb takes -da in the past, -se in the present and -pu in the future.",
+    "A verb agrees with a plural object by taking -ya, which comes after any tense ending.",
+  ]
+}
+
+test "no two grammars in the repertoire have the same description" {
+  descriptions = grammar.repertoire().map(rules => describe_rules(sample_grammar(rules)))
+  expect Set.of(descriptions).size == descriptions.size
+}
+
+test label {
+  :accusative, :noun(:goose)          => "goose"
+  :accusative, :ending(:tense(:past)) => "PST"
+  :accusative, :ending(:case)         => "ACC"
+  :ergative, :ending(:case)           => "ERG"
+  :nominative, :ending(:case)         => "NOM"
+}
+
+expect meaning(:ergative, :ending(:case)) == "ergative (ERG)"
+
+test "a doubt says what's missing, or how a rival differs" {
+  truth = sample_grammar()
+  expect describe_doubt(truth, :too_little_shown(:verb(:see)))
+    == "No example has the word for “see”."
+  expect describe_doubt(truth, :too_little_shown(:ending(:plural))).contains("-ki on two")
+  expect describe_doubt(truth, :disputed(:says(["mironki", "lalo"]))).contains("“mironki lalo”")
+  expect describe_doubt(truth, :disputed(:reads(Sentence { subject: dog, verb: :sing })))
+    .contains("The dog sings.")
+}
