@@ -1,13 +1,14 @@
 // Reads the command line, makes a puzzle and saves its pages.
 import cli
 import io
+import ./key
 import ./puzzle
 import ./sheet
 
 // Seeds that are chosen at random stay short enough to copy from a printed sheet.
 const random_seed_limit = 1_000_000_000_000
 
-// Invents a language, and saves a translation puzzle about it as SVG.
+// Invents a language, and saves a translation puzzle and its key as SVG.
 data Options {
   seed: u64?,           // which puzzle to make (a new one if left out)
   out: cli.File?,       // the folder to save in (this one if left out)
@@ -38,6 +39,7 @@ fn run(options: Options) {
   folder: Path = options.out?.path() else "."
   io.make_folders(folder)
   save(folder, name, sheet.draw(made))
+  save(folder, "{name}-key", key.draw(made))
   if not made.withheld.is_empty() {
     Log.line("decode: withheld {made.withheld.size} of the tests, which the examples don't settle")
   }

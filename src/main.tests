@@ -7,8 +7,10 @@ fn with_tool(scene: fn()) {
 
 test "a seed's pages are saved, and their names printed" with scenarios {
   with_tool(() => {
-    expect run_command("7 -o club/week1") == CommandResult { stdout: "club/week1/puzzle-7.svg\n" }
+    expect run_command("7 -o club/week1")
+      == CommandResult { stdout: "club/week1/puzzle-7.svg\nclub/week1/puzzle-7-key.svg\n" }
     expect read_file("club/week1/puzzle-7.svg") == sheet.draw(puzzle.make(7))
+    expect read_file("club/week1/puzzle-7-key.svg") == key.draw(puzzle.make(7))
   })
 }
 
@@ -23,7 +25,7 @@ test "without a seed, each run makes a new puzzle" with scenarios {
 test "withheld tests are reported" with scenarios {
   with_tool(() => {
     expect run_command("1 --max-examples 3") == CommandResult {
-      stdout: "./puzzle-1-max3.svg\n",
+      stdout: "./puzzle-1-max3.svg\n./puzzle-1-max3-key.svg\n",
       stderr: "decode: withheld 5 of the tests, which the examples don't settle\n",
     }
   })

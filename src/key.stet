@@ -1,0 +1,102 @@
+// Draws the answer key, which splits each word into labeled parts.
+import ./grammar { Grammar, Part }
+import ./page { Page, left, letter_width, right }
+import ./puzzle { Puzzle }
+import ./sentence { Sentence }
+import ./summary
+
+const text_left = left + 36
+const row_height = 39
+const word_gap = 10
+
+// The English has the last 190 pixels of a row, which hold about this many letters.
+const english_left = right - 190
+const english_line_size = 32
+
+table color_of(part: Part) -> Str {
+  :ending(:plural)    => "#ffe08a"
+  :ending(:case)      => "#ffb9b0"
+  :ending(:tense(_))  => "#aed8f7"
+  :ending(:agreement) => "#bfe6ae"
+  else                => "#e4e6eb"
+}
+
+// Draws one word as a run of touching tiles, and returns where it ends.
+fn draw_word(edit key: Page, truth: Grammar, parts: [Part], start: Int) -> Int {
+  var x = start
+  for part in parts {
+    letters = truth.lexicon.get(part) else panic("a language spells every part that it uses")
+    label = summary.label(truth.rules.case, part)
+    width = max(letters.size * letter_width + 8, label.size * 7 + 8)
+    key.box(x, key.y + 3, width, 20, color_of(part))
+    key.text(:foreign, x + width / 2, key.y + 18, letters, :middle)
+    key.text(:label, x + width / 2, key.y + 34, label, :middle)
+    x += width
+  }
+
+  x
+}
+
+// A long sentence breaks before its object.
+fn draw_english(edit key: Page, english: Str) {
+  if english.size > english_line_size and english.cut_text(" the ") is (start, some(object)) {
+    key.text(:note, english_left, key.y + 17, start)
+    key.text(:note, english_left, key.y + 31, "the {object}")
+  } else {
+    key.text(:note, english_left, key.y + 17, english)
+  }
+}
+
+fn draw_sentence(edit key: Page, truth: Grammar, marker: Str, sentence: Sentence) {
+  key.marker(key.y + 13, marker)
+  var x = text_left
+  for parts in truth.rules.shapes(sentence) { x = draw_word(edit key, truth, parts, x) + word_gap }
+  draw_english(edit key, sentence.english())
+  key.y += row_height
+}
+
+fn draw_dictionary(edit key: Page, truth: Grammar) {
+  columns = 4
+  line_height = 19
+  parts = truth.lexicon.keys()
+  rows = parts.size.ceil_div(columns)
+  key.y += 12
+  key.shade(rows * line_height + 12)
+  for at, part in parts {
+    x = left + 12 + at / rows * ((right - left - 12) / columns)
+    y = key.y + (at % rows + 1) * line_height + 1
+    key.text(:foreign, x, y, summary.headword(truth, part))
+    key.text(:note, x + 6 * letter_width, y, summary.meaning(truth.rules.case, part))
+  }
+
+  key.y += rows * line_height + 12
+}
+
+fn draw_withheld(edit key: Page, shown: Puzzle) {
+  if shown.withheld.is_empty() { return }
+
+  key.heading("Withheld from the sheet")
+  for each in shown.withheld {
+    key.line(:body, "{each.test.words.join(" ")} — {each.test.sentence.english()}")
+    key.line(:note, summary.describe_doubt(shown.language.grammar, each.doubt))
+    key.y += 4
+  }
+}
+
+pub fn draw(shown: Puzzle) -> Text {
+  truth = shown.language.grammar
+  var key = Page(shown, "Key to {shown.language.name}")
+  key.heading("Answers")
+  for question in shown.questions() {
+    draw_sentence(edit key, truth, question.letter, question.answer.sentence)
+  }
+
+  key.heading("How it works")
+  for rule in summary.describe_rules(truth) { key.line(:body, rule) }
+  draw_dictionary(edit key, truth)
+
+  key.heading("Examples")
+  for at, example in shown.examples { draw_sentence(edit key, truth, "{at + 1}", example.sentence) }
+  draw_withheld(edit key, shown)
+  key.svg()
+}
