@@ -28,13 +28,18 @@ table is_marked(case: Case, role: Role) -> Bool {
 // Which of its noun's endings an adjective repeats.
 pub type AdjectiveAgreement = bare | number | number_and_case
 
-// Whose plural the verb shows, and on which side of its tense ending.
-pub table VerbAgreement | target: Slot? | precedes_tense: Bool {
-  absent                | none          | false
-  subject_before_tense  | :subject      | true
-  subject_after_tense   | :subject      | false
-  object_before_tense   | :object       | true
-  object_after_tense    | :object       | false
+// Whose plural a verb shows.
+pub type Target = subject | object | either
+
+// The agreement ending may be on either side of the tense ending.
+pub table VerbAgreement | target: Target? | precedes_tense: Bool {
+  absent                | none            | false
+  subject_before_tense  | :subject        | true
+  subject_after_tense   | :subject        | false
+  object_before_tense   | :object         | true
+  object_after_tense    | :object         | false
+  either_before_tense   | :either         | true
+  either_after_tense    | :either         | false
 }
 
 // Every value of this type is in the repertoire.
@@ -88,10 +93,12 @@ fn Rules.phrase_shapes(self, phrase: Phrase, role: Role) -> List<Shape> {
 }
 
 fn Rules.verb_shape(self, sentence: Sentence) -> Shape {
+  has_plural_object = sentence.object is some(object) and object.is_plural
   agrees = match @verb_agreement.target {
     some(:subject) => sentence.subject.is_plural
-    some(:object) => sentence.object is some(object) and object.is_plural
-    else => false
+    some(:object) => has_plural_object
+    some(:either) => sentence.subject.is_plural or has_plural_object
+    none => false
   }
 
   agreement: Ending? = if agrees { :agreement } else { none }

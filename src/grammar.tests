@@ -66,6 +66,8 @@ test agreeing {
   :subject_after_tense  => ["telidaya", "telida"]
   :object_before_tense  => ["telida", "teliyada"]
   :object_after_tense   => ["telida", "telidaya"]
+  :either_before_tense  => ["teliyada", "teliyada"]
+  :either_after_tense   => ["telidaya", "telidaya"]
 }
 
 test "a word that the lexicon lacks has no translation" {
@@ -73,6 +75,6 @@ test "a word that the lexicon lacks has no translation" {
 }
 
 test "the repertoire lists each set of rules once" {
-  expect repertoire().size == 2160
-  expect Set.of(repertoire()).size == 2160
+  expect repertoire().size == 3024
+  expect Set.of(repertoire()).size == 3024
 }

@@ -60,7 +60,7 @@ test "the longest sentence is labeled in order, and stops short of its English" 
 }
 
 test "the key says why each withheld test was withheld" {
-  made = puzzle.make(1, 3)
+  made = puzzle.make(1, 5)
   expect made.withheld.size == 5
   reasons = drawings.after_marker(draw(made), "Withheld from the sheet")
   for at, each in made.withheld {

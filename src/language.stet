@@ -5,7 +5,7 @@ import ./sentence { Adjective, Noun, Sentence, Tense, Verb, Vocabulary }
 
 pub data Language { name: Text, vocabulary: Vocabulary, grammar: Grammar }
 
-// What a language's words look like. In a pattern, C is a consonant, V is a vowel and N is the
+// What a language's words look like. In a pattern, C is a consonant, V is a vowel and N is a
 // consonant that may close a syllable. There are no sound changes, so each style's endings have to
 // be easy to say after any of its stems.
 table Style | stem_patterns: Str | ending_patterns: Str {
@@ -14,7 +14,7 @@ table Style | stem_patterns: Str | ending_patterns: Str {
   mixed     | "CVN CVCV CVCVN"   | "CV CV CVN"
 }
 
-type Sounds { style: Style, consonants: List<u8>, vowels: List<u8>, closer: u8 }
+type Sounds { style: Style, consonants: List<u8>, vowels: List<u8>, closers: List<u8> }
 
 // There's no c, q or x, since readers of English disagree on how to say them.
 const all_consonants = "bdfghjklmnprstvwyz"
@@ -69,7 +69,7 @@ fn invent_sounds(edit rng: Rng, consonant_count: Size) -> Sounds {
     style: pick(edit rng, Style.all),
     consonants: rng.sample(all_consonants.bytes, consonant_count),
     vowels: copy pick(edit rng, vowel_sets).bytes,
-    closer: pick(edit rng, "lnnrs".bytes),
+    closers: rng.sample("lmnrs".bytes, 3),
   }
 }
 
@@ -80,7 +80,7 @@ fn Sounds.coin(self, edit rng: Rng, patterns: Str, first: u8) -> Text {
     letters.push(match kind {
       'C' => unused.take() else pick(edit rng, @consonants)
       'V' => pick(edit rng, @vowels)
-      else => @closer
+      else => pick(edit rng, @closers)
     })
   }
 
@@ -106,9 +106,10 @@ fn is_english(stem: Str) -> Bool {
 }
 
 fn is_usable(stems: [Text], endings: [Text]) -> Bool {
-  // A beginner would take an ending's letters inside a stem for the ending.
+  // A beginner would take one part's letters inside a stem for that part.
   has_false_ending = stems.any(stem => endings.any(ending => stem.contains(ending)))
-  if has_false_ending or stems.any(stem => is_english(stem)) { return false }
+  has_false_stem = stems.any(stem => stems.any(other => other != stem and stem.contains(other)))
+  if has_false_ending or has_false_stem or stems.any(stem => is_english(stem)) { return false }
 
   // A rude word may only appear once the parts are joined.
   not stems.any(stem => {

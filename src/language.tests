@@ -25,6 +25,7 @@ test "seeds give different languages, with every order and case, and never two a
 test is_usable {
   ["miro", "balo"], ["ki", "da"] => true
   ["miro", "daru"], ["ki", "da"] => false  // "da" is inside a stem.
+  ["mir", "lemir"], ["ki", "da"] => false  // "mir" is inside another stem.
   ["mir", "dog"], ["ik", "ad"]   => false  // "dog" is English.
   ["mira", "balo"], ["pe", "da"] => false  // "mira" and "pe" are rude together.
 }

@@ -24,8 +24,8 @@ test "without a seed, each run makes a new puzzle" with scenarios {
 
 test "withheld tests are reported" with scenarios {
   with_tool(() => {
-    expect run_command("1 --max-examples 3") == CommandResult {
-      stdout: "./puzzle-1-max3.svg\n./puzzle-1-max3-key.svg\n",
+    expect run_command("1 --max-examples 5") == CommandResult {
+      stdout: "./puzzle-1-max5.svg\n./puzzle-1-max5-key.svg\n",
       stderr: "decode: withheld 5 of the tests, which the examples don't settle\n",
     }
   })
@@ -35,7 +35,7 @@ test "nothing is saved if every test would be withheld" with scenarios {
   with_tool(() => {
     expect run_command("1 --max-examples 2") == CommandResult {
       exit_code: 1,
-      stderr: "decode: every test would be withheld; this seed needs --max-examples 3 or more\n",
+      stderr: "decode: every test would be withheld; this seed needs --max-examples 5 or more\n",
     }
 
     expect read_file("puzzle-1-max2.svg") is none

@@ -35,7 +35,10 @@ test "with fewer examples, the tests that they don't settle are withheld" {
   limit = make(seed).examples.size - fewer
   puzzle = make(seed, limit)
   expect puzzle.examples.size <= limit
-  expect puzzle.tests.size < 6 and puzzle.tests.size + puzzle.withheld.size == 6
+  expect puzzle.tests.size + puzzle.withheld.size == 6
+
+  // Choosing again can, by luck, settle every test with one example fewer.
+  if fewer > 1 { expect puzzle.tests.size < 6 }
   expect_sound(puzzle)
 }
 
@@ -47,8 +50,8 @@ test "a limit that the puzzle already meets changes nothing" {
 test "a seed whose wrong guesses once multiplied for many seconds" { expect_sound(make(114)) }
 
 test "with too few examples for any test, the failure says how many would do" {
-  expect make(1, each(0, 1, 2)) fails NoFairTest { fewest_examples: 3 }
-  expect make(1, 3) succeeds
+  expect make(1, each(0, 1, 4)) fails NoFairTest { fewest_examples: 5 }
+  expect make(1, 5) succeeds
 }
 
 test "a test is withheld if two grammars that fit would order its endings differently" {

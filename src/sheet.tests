@@ -19,7 +19,7 @@ test "the sheet shows both sides of each example, and one side of each test" (se
 }
 
 test "a withheld test isn't on the sheet, and nor is a heading with no tests" {
-  made = puzzle.make(1, 3)
+  made = puzzle.make(1, 5)
   pieces = written_on(draw(made)).map(piece => piece.words)
   expect made.tests.size == 1
   expect pieces.filter(piece => piece.starts_with("Translate")) == ["Translate into English"]

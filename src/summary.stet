@@ -52,7 +52,7 @@ fn describe_case(truth: Grammar) -> Text {
 
 fn describe_plural(truth: Grammar) -> Text {
   side = if truth.rules.plural_precedes_case { "before" } else { "after" }
-  "A plural noun takes {ending(truth, :plural)}. In a word with both, that comes {side} {ending(truth, :case)}."
+  "A plural noun takes {ending(truth, :plural)}, which comes {side} {ending(truth, :case)} in a word that has both."
 }
 
 fn describe_adjectives(truth: Grammar) -> Text {
@@ -88,9 +88,10 @@ pub fn describe_rules(truth: Grammar) -> List<Text> {
 
   agreement = truth.rules.verb_agreement
   if agreement.target is some(target) {
+    whose = if target == :either { "subject or object" } else { target.name }
     side = if agreement.precedes_tense { "before" } else { "after" }
     lines.push(
-      "A verb agrees with a plural {target.name} by taking {ending(truth, :agreement)}, which comes {side} any tense ending."
+      "A verb agrees with a plural {whose} by taking {ending(truth, :agreement)}, which comes {side} any tense ending."
     )
   }
 

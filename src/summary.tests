@@ -6,7 +6,7 @@ test "a plain grammar is described" {
   expect describe_rules(sample_grammar()) == [
     "The word order is subject, then object, then verb.",
     "The object, the one that something is done to, takes -n (the accusative case).",
-    "A plural noun takes -ki. In a word with both, that comes before -n.",
+    "A plural noun takes -ki, which comes before -n in a word that has both.",
     "An adjective comes before its noun, and never takes an ending.",
     "A verb takes -da in the past, no tense ending in the present and -pu in the future.",
   ]
@@ -26,7 +26,7 @@ test "a grammar that differs in every rule is described" {
   expect describe_rules(sample_grammar(rules)) == [
     "The word order is verb, then object, then subject.",
     "The subject takes -n, but only if it’s an agent who acts on an object (the ergative case).",
-    "A plural noun takes -ki. In a word with both, that comes after -n.",
+    "A plural noun takes -ki, which comes after -n in a word that has both.",
     "An adjective comes after its noun, and repeats the noun’s -ki, but not its -n.",
     "A verb takes -da in the past, -se in the present and -pu in the future.",
     "A verb agrees with a plural object by taking -ya, which comes after any tense ending.",
