@@ -1,12 +1,37 @@
 // Decides whether a test is fair to pose, given the examples.
-import ./grammar { Grammar, Part, Rules, Shape }
-import ./solver { Dissent, Pair }
+import ./grammar { Grammar, Part, Rules, Shape, says }
+import ./solver { Dissent, Pair, fits, has_grammar }
 
 // Why a test has to be withheld.
 pub type Doubt = too_little_shown(Part) | disputed(Dissent)
 
+// Some word of one of these sentences has this part.
+pub spec fn is_shown(rules: Rules, pairs: [Pair], part: Part) -> Bool {
+  any pair in pairs {
+    any shape in rules.shapes(pair.sentence) { shape.has(part) }
+  }
+}
+
+// Every stem and ending of the answer is in the examples.
+pub spec fn is_covered(rules: Rules, examples: [Pair], answer: Pair) -> Bool {
+  every shape in rules.shapes(answer.sentence) {
+    every part in shape { is_shown(rules, examples, part) }
+  }
+}
+
+// Every grammar that fits the examples translates the test's English as the key does.
+pub spec fn is_settled(examples: [Pair], answer: Pair) -> Bool {
+  every rival: Grammar {
+    if fits(rival, examples) { says(rival, answer.sentence, answer.words) }
+  }
+}
+
 // Returns the different words of these sentences, each as its parts.
 pub fn word_shapes(rules: Rules, pairs: [Pair]) -> List<Shape> {
+  claim every shape in result {
+    any pair in pairs { rules.shapes(pair.sentence).has(shape) }
+  }
+
   var shapes = List<Shape>()
   for pair in pairs {
     for shape in rules.shapes(pair.sentence) { shapes.push_unique(shape) }
@@ -23,6 +48,8 @@ pub fn parts_of(rules: Rules, pairs: [Pair]) -> List<Part> {
 // Returns how many more sightings a beginner needs of this part, having seen the words in `shown`.
 // A stem has to be seen once. An ending has to be seen on two stems, or it wouldn't stand out.
 pub fn missing_sightings(part: Part, shown: [Shape]) -> Int {
+  claim result > 0 or any shape in shown { shape.has(part) }
+
   first = shown.first_where(shape => shape.has(part))
     else return if part is :ending(_) { 2 } else { 1 }
 
@@ -32,6 +59,8 @@ pub fn missing_sightings(part: Part, shown: [Shape]) -> Int {
 
 // Returns a part of the answer that the examples don't show enough of.
 pub fn unshown_part(rules: Rules, examples: [Pair], answer: Pair) -> Part? {
+  claim if result is none { is_covered(rules, examples, answer) }
+
   shown = word_shapes(rules, examples)
   for shape in rules.shapes(answer.sentence) {
     for part in shape {
@@ -44,8 +73,14 @@ pub fn unshown_part(rules: Rules, examples: [Pair], answer: Pair) -> Part? {
 
 // Holds the examples together with all that can be worked out from them.
 pub type Evidence { pub readonly examples: List<Pair>, pub readonly rivals: List<Grammar> }
+  // No grammar that fits is overlooked.
+  claim every truth: Grammar {
+    if fits(truth, @examples) { has_grammar(@rivals, truth) }
+  }
 
 pub fn Evidence.new(take examples: List<Pair>) -> Evidence {
+  claim result.examples == old examples
+
   rivals = solver.fitting_grammars(examples)
   Evidence { examples, rivals }
 }
@@ -57,6 +92,10 @@ pub fn Evidence.add(edit self, example: Pair) {
 
 // Returns none if the test is fair. `rules` are the true ones.
 pub fn Evidence.doubt(self, rules: Rules, answer: Pair) -> Doubt? {
+  claim if result is none {
+    is_covered(rules, @examples, answer) and is_settled(@examples, answer)
+  }
+
   if unshown_part(rules, @examples, answer) is some(part) { return :too_little_shown(part) }
   :disputed(try solver.first_dissent(@rivals, answer))
 }

@@ -61,7 +61,8 @@ pub type Part = noun(Noun) | verb(Verb) | adjective(Adjective) | ending(Ending)
 // The parts of one word, in order. The first is its stem, and the rest are endings.
 pub type Shape = List<Part>
 
-pub type Lexicon = Map<Part, Text>
+pub type Letters = Text where it.size > 0
+pub type Lexicon = Map<Part, Letters>
 
 // The lexicon of a grammar that's worked out from examples has only the parts that they show.
 pub data Grammar { rules: Rules, lexicon: Lexicon }
@@ -114,6 +115,8 @@ fn Rules.verb_shape(self, sentence: Sentence) -> Shape {
 
 // Returns the words that say `sentence`, each as its parts.
 pub fn Rules.shapes(self, sentence: Sentence) -> List<Shape> {
+  claim never panics
+
   subject_role: Role = if sentence.object is none { :lone_subject } else { :agent }
   var shapes = List<Shape>()
   for slot in @order.slots {
@@ -129,8 +132,28 @@ pub fn Rules.shapes(self, sentence: Sentence) -> List<Shape> {
   shapes
 }
 
+pub spec fn joined(lexicon: Lexicon, parts: [Part]) -> [u8] {
+  part = parts.first() else return []
+  letters = lexicon.get(part) else return []
+  letters.bytes + joined(lexicon, parts[1..])
+}
+
+// The lexicon has all of these parts, and one after another they make this word.
+pub spec fn spells(lexicon: Lexicon, parts: [Part], word: [u8]) -> Bool {
+  (every part in parts { lexicon.has(part) }) and joined(lexicon, parts) == word
+}
+
+// The grammar translates this sentence as exactly these words.
+pub spec fn says(speaker: Grammar, sentence: Sentence, words: [Text]) -> Bool {
+  shapes = speaker.rules.shapes(sentence)
+  shapes.size == words.size
+    and every at in 0..shapes.size { spells(speaker.lexicon, shapes[at], words[at]) }
+}
+
 // Returns none if the lexicon lacks one of the parts.
 pub fn spell(lexicon: Lexicon, parts: [Part]) -> Text? {
+  claim if result is some(word) { spells(lexicon, parts, word) }
+
   var word = ""
   for part in parts { word.add(try lexicon.get(part)) }
   word
@@ -138,36 +161,48 @@ pub fn spell(lexicon: Lexicon, parts: [Part]) -> Text? {
 
 // Returns the words that say `sentence`, or none if the lexicon lacks a part that they need.
 pub fn Grammar.translate(self, sentence: Sentence) -> List<Text>? {
+  claim if result is some(words) { says(self, sentence, words) }
+
   var words = List<Text>()
   for parts in @rules.shapes(sentence) { words.push(try spell(@lexicon, parts)) }
   words
 }
 
-pub fn repertoire() -> List<Rules> {
-  var all = List<Rules>()
-  for order in WordOrder.all {
-    for case in Case.all {
-      for plural_precedes_case in [true, false] {
-        for marks_present in [false, true] {
-          for adjective_precedes_noun in [true, false] {
-            for adjective_agreement in AdjectiveAgreement.all {
-              for verb_agreement in VerbAgreement.all {
-                all.push(Rules {
-                  order,
-                  case,
-                  plural_precedes_case,
-                  marks_present,
-                  adjective_precedes_noun,
-                  adjective_agreement,
-                  verb_agreement,
-                })
-              }
-            }
-          }
-        }
-      }
+// Returns all the rules that treat nouns in this way.
+fn rules_for_nouns(order: WordOrder, case: Case, plural_precedes_case: Bool) -> List<Rules> {
+  claim every rules: Rules {
+    if rules.order == order
+        and rules.case == case
+        and rules.plural_precedes_case == plural_precedes_case {
+      result.has(rules)
     }
   }
 
-  all
+  [false, true].flat_map(marks_present => {
+    [true, false].flat_map(adjective_precedes_noun => {
+      AdjectiveAgreement.all.flat_map(adjective_agreement => {
+        VerbAgreement.all.map(verb_agreement => Rules {
+          order,
+          case,
+          plural_precedes_case,
+          marks_present,
+          adjective_precedes_noun,
+          adjective_agreement,
+          verb_agreement,
+        })
+      })
+    })
+  })
+}
+
+pub fn repertoire() -> List<Rules> {
+  claim every rules: Rules { result.has(rules) }
+
+  WordOrder.all.flat_map(order => {
+    Case.all.flat_map(
+      case => [true, false].flat_map(
+        plural_precedes_case => rules_for_nouns(order, case, plural_precedes_case)
+      )
+    )
+  })
 }

@@ -16,6 +16,16 @@ pub type Puzzle {
   pub readonly tests: List<Pair>,
   pub readonly withheld: List<Withheld>,
 }
+  // Any two grammars that fit the examples put a test into the same words, which are the key's.
+  claim every test in @tests { fairness.is_settled(@examples, test) }
+
+  // Every word and ending that an answer needs appears in the examples.
+  claim every test in @tests {
+    fairness.is_covered(@language.grammar.rules, @examples, test)
+  }
+
+  // The examples follow the language's grammar exactly. So, by the first claim, do the tests.
+  claim solver.fits(@language.grammar, @examples)
 
 // So few examples were allowed that every test had to be withheld.
 pub data NoFairTest { fewest_examples: Size }
@@ -55,6 +65,10 @@ fn just_enough(rules: Rules, chosen: Evidence, tests: [Pair]) -> List<Pair> {
 
 // This is the only way to make a Puzzle, and it trusts nothing about how the sentences were chosen.
 fn pose(seed: u64, tongue: Language, examples: [Pair], candidates: [Pair]) -> Puzzle {
+  for example in examples {
+    if tongue.say(example.sentence) != example.words { panic("an example breaks the grammar") }
+  }
+
   evidence = Evidence(examples)
   var tests = List<Pair>(), withheld = List<Withheld>()
   for test in candidates {

@@ -1,5 +1,5 @@
 // A small language that's written by hand, for the tests of several modules.
-import ./grammar { Grammar, Part, Rules }
+import ./grammar { Grammar, Letters, Part, Rules }
 import ./sentence { Phrase }
 
 pub const cat = Phrase { noun: :cat }
@@ -18,7 +18,7 @@ pub const plain_rules = Rules {
 }
 
 pub fn sample_grammar(rules: Rules = plain_rules) -> Grammar {
-  spellings: List<(Part, Text)> = [
+  spellings: List<(Part, Letters)> = [
     (:noun(:cat), "miro"),
     (:noun(:dog), "balo"),
     (:verb(:see), "teli"),

@@ -1,6 +1,6 @@
 // Works out what a set of examples leaves open. It sees only what the sheet shows, which is whole
 // words and their English, so it has to find the rules, the stems and the endings for itself.
-import ./grammar { Grammar, Lexicon, Part, Rules, Shape }
+import ./grammar { Grammar, Lexicon, Part, Rules, Shape, says, spells }
 import ./sentence { Sentence, Vocabulary }
 
 // A sentence in both languages.
@@ -9,9 +9,55 @@ pub data Pair { sentence: Sentence, words: List<Text> }
 // Says that these parts, joined in order, spell this word.
 data Equation { parts: Shape, word: Text }
 
+// `full` spells all of `partial`'s parts as that does.
+pub spec fn extends(full: Lexicon, partial: Lexicon) -> Bool {
+  every part, letters in partial { full.get(part) == letters }
+}
+
+spec fn has_lexicon(lexicons: [Lexicon], truth: Lexicon) -> Bool {
+  any lexicon in lexicons { extends(truth, lexicon) }
+}
+
+// One of `grammars` is `truth`, apart from lacking some of its parts.
+pub spec fn has_grammar(grammars: [Grammar], truth: Grammar) -> Bool {
+  any each in grammars {
+    each.rules == truth.rules and extends(truth.lexicon, each.lexicon)
+  }
+}
+
+pub spec fn fits(truth: Grammar, examples: [Pair]) -> Bool {
+  every example in examples { says(truth, example.sentence, example.words) }
+}
+
+spec fn solves(truth: Lexicon, equations: [Equation]) -> Bool {
+  every equation in equations { spells(truth, equation.parts, equation.word) }
+}
+
+// More parts don't change how a lexicon spells a word that it already can.
+proof fn spelling_is_kept(full: Lexicon, partial: Lexicon, parts: [Part]) {
+  require extends(full, partial), every part in parts { partial.has(part) }
+  claim grammar.joined(full, parts) == grammar.joined(partial, parts)
+}
+
+proof fn saying_is_kept(full: Grammar, partial: Grammar, answer: Pair) {
+  require full.rules == partial.rules, extends(full.lexicon, partial.lexicon)
+  require says(partial, answer.sentence, answer.words)
+  claim says(full, answer.sentence, answer.words)
+
+  shapes = partial.rules.shapes(answer.sentence)
+  prove every at in 0..shapes.size { spells(full.lexicon, shapes[at], answer.words[at]) } by {
+    spelling_is_kept(full.lexicon, partial.lexicon, shapes[at])
+  }
+}
+
 // Adds to `found` every way to extend `lexicon` so that `parts` spell `letters`. A part has at
 // least one letter.
 fn add_splits(edit found: List<Lexicon>, take lexicon: Lexicon, parts: [Part], letters: Str) {
+  claim (old found).is_prefix_of(found)
+  claim every truth: Lexicon {
+    if extends(truth, old lexicon) and spells(truth, parts, letters) { has_lexicon(found, truth) }
+  }
+
   part = parts.first() else {
     if letters.is_empty() { found.push(lexicon) }
     return
@@ -31,15 +77,51 @@ fn add_splits(edit found: List<Lexicon>, take lexicon: Lexicon, parts: [Part], l
     return
   }
 
+  spec before = found
   for size in 1..letters.size {
+    invariant before.is_prefix_of(found)
+    invariant every truth: Lexicon {
+      if extends(truth, lexicon) and spells(truth, parts, letters) and truth[part].size < size {
+        has_lexicon(found, truth)
+      }
+    }
+
     var guess = copy lexicon
     guess[part] = letters[..size]
     add_splits(edit found, guess, parts[1..], letters[size..])
   }
 }
 
+// Returns every way to extend one of the lexicons so that it solves the equation.
+fn solutions(take lexicons: List<Lexicon>, equation: Equation) -> List<Lexicon> {
+  claim every truth: Lexicon {
+    if has_lexicon(old lexicons, truth) and spells(truth, equation.parts, equation.word) {
+      has_lexicon(result, truth)
+    }
+  }
+
+  var found = List<Lexicon>()
+  for at, lexicon in take lexicons {
+    invariant every truth: Lexicon {
+      if has_lexicon((old lexicons)[..at], truth) and spells(truth, equation.parts, equation.word) {
+        has_lexicon(found, truth)
+      }
+    }
+
+    add_splits(edit found, lexicon, equation.parts, equation.word)
+  }
+
+  found
+}
+
 // Returns none if the rules would give some example another number of words.
 fn equations(rules: Rules, examples: [Pair]) -> List<Equation>? {
+  claim every truth: Grammar {
+    if truth.rules == rules and fits(truth, examples) {
+      result is some(all) and solves(truth.lexicon, all)
+    }
+  }
+
   var all = List<Equation>()
   for example in examples {
     shapes = rules.shapes(example.sentence)
@@ -52,21 +134,32 @@ fn equations(rules: Rules, examples: [Pair]) -> List<Equation>? {
 
 // Returns every extension of the grammar's lexicon that fits the examples too.
 fn fitting_lexicons(start: Grammar, examples: [Pair]) -> List<Lexicon> {
+  claim every truth: Grammar {
+    if truth.rules == start.rules
+        and extends(truth.lexicon, start.lexicon)
+        and fits(truth, examples) {
+      has_lexicon(result, truth.lexicon)
+    }
+  }
+
   var unsolved = equations(start.rules, examples) else return []
 
   var lexicons: List<Lexicon> = [start.lexicon]
   while lexicons.first() is some(known) {
+    invariant every truth: Grammar {
+      if truth.rules == start.rules
+          and extends(truth.lexicon, start.lexicon)
+          and fits(truth, examples) {
+        has_lexicon(lexicons, truth.lexicon) and solves(truth.lexicon, unsolved)
+      }
+    }
+
     // Every guess is put off for as long as possible, or a wrong one would multiply before it's
     // found out. The lexicons all have the same parts, so the first stands for the rest.
     next =
       unsolved.find_min_by(equation => equation.parts.count(part => not known.has(part))) else break
     equation = unsolved.swap_remove(next)
-    var found = List<Lexicon>()
-    for lexicon in take lexicons {
-      add_splits(edit found, lexicon, equation.parts, equation.word)
-    }
-
-    lexicons = found
+    lexicons = solutions(lexicons, equation)
   }
 
   lexicons
@@ -74,6 +167,10 @@ fn fitting_lexicons(start: Grammar, examples: [Pair]) -> List<Lexicon> {
 
 // Returns what remains of these grammars once they have to fit more examples.
 pub fn narrow(grammars: [Grammar], examples: [Pair]) -> List<Grammar> {
+  claim every truth: Grammar {
+    if has_grammar(grammars, truth) and fits(truth, examples) { has_grammar(result, truth) }
+  }
+
   var fitting = List<Grammar>()
   for start in grammars {
     for lexicon in fitting_lexicons(start, examples) {
@@ -86,6 +183,10 @@ pub fn narrow(grammars: [Grammar], examples: [Pair]) -> List<Grammar> {
 
 // Returns every grammar in the repertoire that fits the examples.
 pub fn fitting_grammars(examples: [Pair]) -> List<Grammar> {
+  claim every truth: Grammar {
+    if fits(truth, examples) { has_grammar(result, truth) }
+  }
+
   narrow(grammar.repertoire().map(rules => Grammar { rules, lexicon: Lexicon() }), examples)
 }
 
@@ -113,6 +214,8 @@ pub type Dissent =
 
 // Returns none if the grammar translates the test as the key does, in both directions.
 pub fn dissent(rival: Grammar, answer: Pair) -> Dissent? {
+  claim if result is none { says(rival, answer.sentence, answer.words) }
+
   words = rival.translate(answer.sentence) else return :cannot_say
   if words != answer.words { return :says(words) }
   other = try readings(rival, words).first_where(reading => reading != answer.sentence)
@@ -121,8 +224,24 @@ pub fn dissent(rival: Grammar, answer: Pair) -> Dissent? {
 
 // Returns none if all of the grammars agree with the key.
 pub fn first_dissent(rivals: [Grammar], answer: Pair) -> Dissent? {
+  claim if result is none {
+    every truth: Grammar {
+      if has_grammar(rivals, truth) { says(truth, answer.sentence, answer.words) }
+    }
+  }
+
   for rival in rivals {
     if dissent(rival, answer) is some(found) { return found }
+  }
+
+  prove every truth: Grammar {
+    if has_grammar(rivals, truth) { says(truth, answer.sentence, answer.words) }
+  } by {
+    if rivals.first_where(
+      each => each.rules == truth.rules and extends(truth.lexicon, each.lexicon)
+    ) is some(rival) {
+      saying_is_kept(truth, rival, answer)
+    }
   }
 
   none

@@ -17,7 +17,8 @@ test "one sentence doesn't say which word is which" {
     .filter_map(fit => { copy fit.lexicon.get(:noun(:cat)) })
 
   // With a nominative ending, the stem could stop at any letter.
-  expect Set.of(nouns) == Set.of<Text>(["miro", "mir", "mi", "m", "lalo", "lal", "la", "l"])
+  expect Set.of(nouns)
+    == Set.of<grammar.Letters>(["miro", "mir", "mi", "m", "lalo", "lal", "la", "l"])
 }
 
 test "the order of two endings is open until an example has both" {
