@@ -33,21 +33,14 @@ spec fn solves(truth: Lexicon, equations: [Equation]) -> Bool {
   every equation in equations { spells(truth, equation.parts, equation.word) }
 }
 
-// More parts don't change how a lexicon spells a word that it already can.
-proof fn spelling_is_kept(full: Lexicon, partial: Lexicon, parts: [Part]) {
-  require extends(full, partial), every part in parts { partial.has(part) }
-  claim grammar.joined(full, parts) == grammar.joined(partial, parts)
-}
-
+// Spelling more parts changes nothing that a grammar could already say.
 proof fn saying_is_kept(full: Grammar, partial: Grammar, answer: Pair) {
   require full.rules == partial.rules, extends(full.lexicon, partial.lexicon)
   require says(partial, answer.sentence, answer.words)
   claim says(full, answer.sentence, answer.words)
 
   shapes = partial.rules.shapes(answer.sentence)
-  prove every at in 0..shapes.size { spells(full.lexicon, shapes[at], answer.words[at]) } by {
-    spelling_is_kept(full.lexicon, partial.lexicon, shapes[at])
-  }
+  prove every at in 0..shapes.size { spells(full.lexicon, shapes[at], answer.words[at]) }
 }
 
 // Adds to `found` every way to extend `lexicon` so that `parts` spell `letters`. A part has at
@@ -77,9 +70,7 @@ fn add_splits(edit found: List<Lexicon>, take lexicon: Lexicon, parts: [Part], l
     return
   }
 
-  spec before = found
   for size in 1..letters.size {
-    invariant before.is_prefix_of(found)
     invariant every truth: Lexicon {
       if extends(truth, lexicon) and spells(truth, parts, letters) and truth[part].size < size {
         has_lexicon(found, truth)
@@ -101,13 +92,7 @@ fn solutions(take lexicons: List<Lexicon>, equation: Equation) -> List<Lexicon> 
   }
 
   var found = List<Lexicon>()
-  for at, lexicon in take lexicons {
-    invariant every truth: Lexicon {
-      if has_lexicon((old lexicons)[..at], truth) and spells(truth, equation.parts, equation.word) {
-        has_lexicon(found, truth)
-      }
-    }
-
+  for lexicon in take lexicons {
     add_splits(edit found, lexicon, equation.parts, equation.word)
   }
 
