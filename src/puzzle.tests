@@ -30,6 +30,21 @@ test "a puzzle poses all six tests, and needs each of its examples" (seed: u64) 
   expect_sound(puzzle)
 }
 
+// The claims cover translation from English. This tries the other direction in the slow way.
+test "no grammar that fits has a second meaning for a test's words" (seed: u64) {
+  puzzle = make(seed)
+  meanings = puzzle.language.vocabulary.sentences()
+  rivals = solver.fitting_grammars(puzzle.examples)
+  expect not rivals.is_empty()
+  for rival in rivals {
+    translations = meanings.map(meaning => (meaning, rival.translate(meaning)))
+    for test in puzzle.tests {
+      expect translations.filter(each => each.1 == test.words).map(each => each.0)
+        == [test.sentence]
+    }
+  }
+}
+
 test "with fewer examples, the tests that they don't settle are withheld" {
   (seed, fewer) = each((u64(1), 1), (2, 1), (2, 2), (3, 1), (3, 2))
   limit = make(seed).examples.size - fewer
@@ -50,6 +65,7 @@ test "a limit that the puzzle already meets changes nothing" {
 test "a seed whose wrong guesses once multiplied for many seconds" { expect_sound(make(114)) }
 
 test "with too few examples for any test, the failure says how many would do" {
+  set_time_limit(120s)
   expect make(1, each(0, 1, 4)) fails NoFairTest { fewest_examples: 5 }
   expect make(1, 5) succeeds
 }

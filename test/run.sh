@@ -16,3 +16,14 @@ while read -r name; do test -s "$name"; done < names
 
 # Every page is well-formed XML.
 python3 -c 'import sys, xml.dom.minidom; [xml.dom.minidom.parse(name) for name in sys.argv[1:]]' first/*.svg
+
+# Allowing no examples is the most work, since every shorter puzzle is tried before giving up.
+code=0
+"$PROGRAM" 86 --max-examples 0 -o refused 2> err || code=$?
+test "$code" = 1
+test ! -e refused
+
+# The limit that the message suggests does make a puzzle.
+limit=$(sed -n 's/.*--max-examples \([0-9]*\) or more$/\1/p' err)
+"$PROGRAM" 86 --max-examples "$limit" -o short > /dev/null 2>&1
+grep -q 'Withheld from the sheet' "short/puzzle-86-max$limit-key.svg"
