@@ -19,3 +19,17 @@
 5. The sheet doesn't give an answer away: no test is one of the examples.
 6. The key's labeled parts join up into exactly the words on the sheet.
 7. The same seed and options give me the same puzzle again.
+
+## Other rules
+- A language has four nouns, two verbs with an object, two without, and two adjectives. The six tests
+  use all of them, and all of its endings.
+- A language has agreement on adjectives or on verbs, but never both. A rival grammar may have both.
+- A close contrast differs in at most two things: a word, a number, a tense, or who acts on whom.
+- Tests are dealt out from the shortest, in turn into English and out of it. Each has to be settled
+  in both directions, whichever is asked.
+- Under `--max-examples`, the longest tests are given up first, and the file names end in `-maxN`.
+  The examples are chosen greedily, so a shorter puzzle may exist when the command finds none.
+- Words use only the letters a to z. No stem contains another stem or an ending, and words with a
+  piece from a short list of English obscenities and slurs are avoided.
+- A seed is a whole number from 0 to 2^64 - 1. Saving a puzzle again replaces its files.
+- A key with many examples or withheld tests grows longer than A4.
