@@ -28,3 +28,60 @@ test "no two meanings share an English sentence" {
   sentences = vocabulary.sentences()
   expect Set.of(sentences.map(sentence => sentence.english())).size == sentences.size
 }
+
+// These are spelled out apart from the tables in sentence.stet, so that a slip there shows. A word
+// that isn't listed has to be regular.
+table plural_of(noun: Str) -> Text {
+  "child" => "children"
+  "fox"   => "foxes"
+  "goose" => "geese"
+  "mouse" => "mice"
+  "wolf"  => "wolves"
+  else    => "{noun}s"
+}
+
+table past_of(verb: Str) -> Text {
+  "carry" => "carried"
+  "feed"  => "fed"
+  "find"  => "found"
+  "hear"  => "heard"
+  "see"   => "saw"
+  "sing"  => "sang"
+  "sleep" => "slept"
+  "swim"  => "swam"
+  else    => "{verb.trim_suffix("e")}ed"
+}
+
+test "every noun has its English plural, as a subject and as an object" {
+  noun = each(Noun.all)
+  one = Phrase { noun }
+  many = Phrase { noun, is_plural: true }
+  expect Sentence { subject: one, verb: :see, object: many }.english()
+    == "The {noun.name} sees the {plural_of(noun.name)}."
+  expect Sentence { subject: many, verb: :see, object: one }.english()
+    == "The {plural_of(noun.name)} see the {noun.name}."
+}
+
+test "every verb has its English forms, in each tense and number" {
+  verb = each(Verb.all)
+  singular: Text = if verb == :carry { "carries" } else { "{verb.name}s" }
+  past = past_of(verb.name)
+  said = [false, true].flat_map(is_plural => {
+    subject = Phrase { noun: :cat, is_plural }
+    Tense.all.map(tense => Sentence { subject, verb, tense }.english())
+  })
+
+  expect said == [
+    "The cat {past}.",
+    "The cat {singular}.",
+    "The cat will {verb.name}.",
+    "The cats {past}.",
+    "The cats {verb.name}.",
+    "The cats will {verb.name}.",
+  ]
+}
+
+test "just the verbs that need no object in English go without one" {
+  expect Verb.all.filter(verb => not verb.takes_object)
+    == [:dance, :jump, :laugh, :sing, :sleep, :sneeze, :swim, :yawn]
+}
