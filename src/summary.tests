@@ -1,6 +1,7 @@
 import ./grammar { Rules }
 import ./samples { dog, plain_rules, sample_grammar }
-import ./sentence { Sentence }
+import ./sentence { Phrase, Sentence, Tense }
+import ./student { Student }
 
 test "a plain grammar is described" {
   expect describe_rules(sample_grammar()) == [
@@ -36,6 +37,42 @@ test "a grammar that differs in every rule is described" {
 test "no two grammars in the repertoire have the same description" {
   descriptions = grammar.repertoire().map(rules => describe_rules(sample_grammar(rules)))
   expect Set.of(descriptions).size == descriptions.size
+}
+
+// Returns a sentence for each tense, and each mix of numbers with an object and without.
+fn varied_sentences() -> List<Sentence> {
+  var sentences = List<Sentence>()
+  for tense in Tense.all {
+    for is_plural in [false, true] {
+      subject = Phrase { noun: :cat, is_plural, adjective: :big }
+      sentences.push(Sentence { subject, verb: :sing, tense })
+      for object in [dog, Phrase { noun: :dog, is_plural: true, adjective: :big }] {
+        sentences.push(Sentence { subject, verb: :see, tense, object })
+      }
+    }
+  }
+
+  sentences
+}
+
+// The proofs take the rules as grammar.stet applies them, so this is what pins their meaning.
+test "every grammar in the repertoire translates as its description says" {
+  stems = Map.of_pairs<Text, Text>([
+    ("cat", "miro"),
+    ("dog", "balo"),
+    ("see", "teli"),
+    ("sing", "lalo"),
+    ("big", "gomo"),
+  ])
+
+  sentences = varied_sentences()
+  for rules in grammar.repertoire() {
+    truth = sample_grammar(rules)
+    reader = Student { rules: describe_rules(truth), stems }
+    for sentence in sentences {
+      expect truth.translate(sentence) == reader.translate(sentence)
+    }
+  }
 }
 
 test label {
