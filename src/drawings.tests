@@ -30,3 +30,15 @@ pub fn after_marker(svg: Str, marker: Str) -> List<Text> {
   at = pieces.find_where(piece => piece == marker) else panic("there's no marker {marker}")
   copy pieces[at + 1..]
 }
+
+const heading_size = 19
+
+// Returns the pieces of text between this heading and the next one.
+pub fn under_heading(svg: Str, heading: Str) -> List<Written> {
+  pieces = written_on(svg)
+  at = pieces.find_where(piece => piece.font_size == heading_size and piece.words == heading)
+    else panic("there's no heading {heading}")
+
+  rest = pieces[at + 1..]
+  copy rest[..rest.find_where(piece => piece.font_size == heading_size) else rest.size]
+}

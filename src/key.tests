@@ -1,38 +1,107 @@
-import ./drawings { Written, written_on }
-import ./grammar { Rules }
+import ./drawings { Written, under_heading, written_on }
+import ./grammar { Case, Rules }
 import ./samples { sample_grammar }
 import ./sentence { Phrase }
+import ./student { Student }
 
-data Row { words: List<Text>, labels: List<Text>, english: Text }
+data Row { words: List<Text>, tiles: List<Text>, labels: List<Text>, english: Text }
 
 // Reads a row as a person would: tiles join into words, and a label in capitals marks an ending.
 fn read_row(svg: Str, marker: Str) -> Row {
   pieces = written_on(svg)
   top = (pieces.first_where(piece => piece.words == marker) else panic("there's no such row")).y
   row = pieces.filter(piece => top <= piece.y < top + row_height and piece.words != marker)
-  labels = row.filter(piece => piece.font_size == 10)
+  tiles = row.filter(piece => piece.font_size == 15).sorted_by(piece => piece.x)
+  labels = row.filter(piece => piece.font_size == 10).sorted_by(piece => piece.x)
   var words = List<Text>()
-  for tile in row.filter(piece => piece.font_size == 15).sorted_by(piece => piece.x) {
+  for tile in tiles {
     label = labels.first_where(each => each.x == tile.x) else panic("a tile has no label")
     if label.words == label.words.lower_ascii() { words.push("") }
     words[words.size - 1].add(tile.words)
   }
 
   english = row.filter(piece => piece.x == english_left).map(piece => piece.words).join(" ")
-  Row { words, labels: labels.map(label => label.words), english }
+  Row {
+    words,
+    tiles: tiles.map(tile => tile.words),
+    labels: labels.map(label => label.words),
+    english,
+  }
 }
 
-test "the key's labeled parts join up into the sheet's sentences" (seed: u64) {
-  made = puzzle.make(seed)
+// Returns the lines of the dictionary, as a headword and the meaning that's printed beside it.
+fn read_dictionary(svg: Str) -> List<(Text, Text)> {
+  pieces = under_heading(svg, "How it works")
+  pieces.filter(piece => piece.font_size == 15).map(headword => {
+    beside = pieces.filter(piece => piece.y == headword.y and piece.x > headword.x)
+    meaning = beside.min_by(piece => piece.x) else panic("a headword has no meaning")
+    (headword.words, meaning.words)
+  })
+}
+
+// Returns a part's label and its meaning in the dictionary, without the help of summary.stet.
+fn names_of(case: Case, part: Part) -> (Text, Text) {
+  match part {
+    :noun(noun) => (noun.name, noun.name)
+    :verb(verb) => (verb.name, verb.name)
+    :adjective(adjective) => (adjective.name, adjective.name)
+    :ending(:plural) => ("PL", "plural (PL)")
+    :ending(:agreement) => ("AGR", "agreement (AGR)")
+    :ending(:tense(:past)) => ("PST", "past (PST)")
+    :ending(:tense(:present)) => ("PRS", "present (PRS)")
+    :ending(:tense(:future)) => ("FUT", "future (FUT)")
+    :ending(:case) => {
+      short = case.name[..3].upper_ascii()
+      (short, "{case.name} ({short})")
+    }
+  }
+}
+
+fn expect_true_key(made: Puzzle) {
   svg = draw(made)
+  truth = made.language.grammar
+  dictionary = read_dictionary(svg)
+  expect dictionary == truth.lexicon.map((part, letters) => {
+    (if part is :ending(_) { "-{letters}" } else { letters }, names_of(truth.rules.case, part).1)
+  })
+
+  rules = under_heading(svg, "How it works").filter(piece => piece.font_size == 14)
+  reader = Student {
+    rules: rules.map(piece => piece.words),
+    stems: Map.of(dictionary, ((headword, meaning)) => (meaning, headword)),
+  }
+
+  expect reader.rules == summary.describe_rules(truth)
+
   var rows = made.questions().map(question => (question.letter, question.answer))
   for at, example in made.examples { rows.push(("{at + 1}", example)) }
   for (marker, pair) in rows {
-    row = read_row(svg, marker)
-    expect row.words == pair.words and row.english == pair.sentence.english()
+    parts = truth.rules.shapes(pair.sentence).flat_map(shape => shape)
+    expect read_row(svg, marker) == Row {
+      words: pair.words,
+      tiles: parts.map(part => truth.lexicon[part]),
+      labels: parts.map(part => names_of(truth.rules.case, part).0),
+      english: pair.sentence.english(),
+    }
+
+    // The rules and the dictionary that are on the page are enough to get the same words.
+    expect reader.translate(pair.sentence) == pair.words
   }
 
   expect written_on(svg).all(piece => piece.y < drawings.height_of(svg) - 40)
+}
+
+test "the key's labeled parts, its rules and its dictionary all give the sheet's sentences" (
+  seed: u64,
+) {
+  expect_true_key(puzzle.make(seed))
+}
+
+test "the key names the case ending rightly in each kind of language" {
+  (seed, case) = each((u64(1), Case.accusative), (0, :ergative), (5, :nominative))
+  made = puzzle.make(seed)
+  expect made.language.grammar.rules.case == case
+  expect_true_key(made)
 }
 
 test "the longest sentence is labeled in order, and stops short of its English" {
@@ -62,9 +131,11 @@ test "the longest sentence is labeled in order, and stops short of its English" 
 test "the key says why each withheld test was withheld" {
   made = puzzle.make(1, 5)
   expect made.withheld.size == 5
-  reasons = drawings.after_marker(draw(made), "Withheld from the sheet")
-  for at, each in made.withheld {
-    expect reasons[2 * at].ends_with(each.test.sentence.english())
-    expect reasons[2 * at + 1] == summary.describe_doubt(made.language.grammar, each.doubt)
-  }
+  expect_true_key(made)
+
+  lines = under_heading(draw(made), "Withheld from the sheet").map(piece => piece.words)
+  expect lines == made.withheld.flat_map(each => [
+    "{each.test.words.join(" ")} — {each.test.sentence.english()}",
+    summary.describe_doubt(made.language.grammar, each.doubt),
+  ])
 }

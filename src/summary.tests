@@ -89,8 +89,12 @@ test "a doubt says what's missing, or how a rival differs" {
   truth = sample_grammar()
   expect describe_doubt(truth, :too_little_shown(:verb(:see)))
     == "No example has the word for “see”."
-  expect describe_doubt(truth, :too_little_shown(:ending(:plural))).contains("-ki on two")
-  expect describe_doubt(truth, :disputed(:says(["mironki", "lalo"]))).contains("“mironki lalo”")
+  expect describe_doubt(truth, :too_little_shown(:ending(:plural)))
+    == "The examples don’t show -ki on two different stems."
+  expect describe_doubt(truth, :disputed(:cannot_say))
+    == "Another grammar that fits the examples would need an ending that they don’t show."
+  expect describe_doubt(truth, :disputed(:says(["mironki", "lalo"])))
+    == "Another grammar that fits the examples says “mironki lalo”."
   expect describe_doubt(truth, :disputed(:reads(Sentence { subject: dog, verb: :sing })))
-    .contains("The dog sings.")
+    == "A grammar that fits the examples also reads it as “The dog sings.”"
 }
