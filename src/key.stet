@@ -83,7 +83,7 @@ fn draw_withheld(edit key: Page, shown: Puzzle) {
   }
 }
 
-pub fn draw(shown: Puzzle) -> Text {
+pub fn draw(shown: Puzzle) -> Text uses nothing {
   truth = shown.language.grammar
   var key = Page(shown, "Key to {shown.language.name}")
   key.heading("Answers")

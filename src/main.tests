@@ -1,5 +1,6 @@
 // These tests run the real main on a simulated machine.
 import server/scenarios { CommandResult, read_file, run_command }
+import ./drawings
 
 fn with_tool(scene: fn()) {
   scenarios.run(main, autostart: false, files: [("taken", "")], scene)
@@ -19,6 +20,29 @@ test "without a seed, each run makes a new puzzle" with scenarios {
     first = run_command("")
     expect first.exit_code == 0 and first.stdout.starts_with("./puzzle-")
     expect run_command("").stdout != first.stdout
+  })
+}
+
+// Returns the sheet and the key that a run with these arguments saves.
+fn saved_pages(arguments: Str) -> List<Text> {
+  run_command(arguments).stdout.lines().map(name => {
+    read_file(name.trim_prefix("./")) else panic("{name} wasn't saved")
+  })
+}
+
+fn printed_seed(svg: Str) -> Text {
+  seeds = drawings.written_on(svg).filter_map(piece => copy piece.words.strip_prefix("Seed "))
+  [seed] = seeds else panic("a page has one seed")
+  seed
+}
+
+test "the seed that's printed on each page makes the same pages again" with scenarios {
+  with_tool(() => {
+    pages = saved_pages("{each("", "0", "18446744073709551615")} -o first")
+    expect pages.size == 2
+    seed = printed_seed(pages[0])
+    expect printed_seed(pages[1]) == seed
+    expect saved_pages("{seed} -o again") == pages
   })
 }
 

@@ -81,7 +81,8 @@ fn pose(seed: u64, tongue: Language, examples: [Pair], candidates: [Pair]) -> Pu
   Puzzle { seed, language: tongue, examples, tests, withheld }
 }
 
-pub fn make(seed: u64, max_examples: Size? = none) -> Puzzle {
+// This and the drawing use no ports, so nothing but the seed and the limit can affect the pages.
+pub fn make(seed: u64, max_examples: Size? = none) -> Puzzle uses nothing {
   var rng = random.new(seed)
   tongue = language.invent(edit rng)
   rules = tongue.grammar.rules

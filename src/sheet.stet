@@ -49,7 +49,7 @@ fn draw_scratch_space(edit sheet: Page) {
   sheet.y += sheet.room()
 }
 
-pub fn draw(shown: Puzzle) -> Text {
+pub fn draw(shown: Puzzle) -> Text uses nothing {
   name = shown.language.name
   var sheet = Page(shown, "Decode {name}")
   sheet.line(

@@ -1,4 +1,8 @@
-import ./drawings { after_marker, height_of, written_on }
+import ./drawings { after_marker, height_of, under_heading, written_on }
+
+fn words_under(svg: Str, heading: Str) -> List<Text> {
+  under_heading(svg, heading).map(piece => piece.words)
+}
 
 test "the sheet shows both sides of each example, and one side of each test" (seed: u64) {
   made = puzzle.make(seed)
@@ -8,6 +12,13 @@ test "the sheet shows both sides of each example, and one side of each test" (se
     expect after_marker(svg, "{at + 1}")[..2]
       == [example.words.join(" "), example.sentence.english()]
   }
+
+  expect words_under(svg, "Examples").size == 3 * made.examples.size
+  letters_under = ["English", made.language.name].map(target => {
+    words_under(svg, "Translate into {target}").filter(piece => piece.size == 1).join("")
+  })
+
+  expect letters_under == ["ABC", "DEF"]
 
   pieces = written_on(svg).map(piece => piece.words)
   for at, letter in ["A", "D", "B", "E", "C", "F"] {
@@ -27,4 +38,35 @@ test "a withheld test isn't on the sheet, and nor is a heading with no tests" {
     expect not pieces.has(each.test.words.join(" "))
       and not pieces.has(each.test.sentence.english())
   }
+}
+
+// A club may keep only a seed, so a change to what a seed makes should be made on purpose. If this
+// changes, so does the start of README.md.
+test "seed 12 makes the sheet that it always has" {
+  expect written_on(draw(puzzle.make(12))).map(piece => piece.words).join(" | ")
+    == [
+      "Decode Nibare | Seed 12",
+      "Nobody speaks Nibare. It was invented for this sheet, and the examples hold all that you need.",
+      "Its grammar has no exceptions. Each word is a stem, which may have endings, and there’s no word for “the”.",
+      "Examples",
+      "1 | pudubo napum | The frog sleeps.",
+      "2 | pudubora fegi gonem | The frogs scare the tiger.",
+      "3 | redesra pudubora bidam | The tiny frogs sneeze.",
+      "4 | lala disbo vehumpo tike | The clever sailor tickled the cat.",
+      "5 | lala disbo bidampo | The clever sailor sneezed.",
+      "6 | pudubora fegili gonem | The frogs will scare the tiger.",
+      "7 | lala disbo vehumli tike | The clever sailor will tickle the cat.",
+      "8 | gonembo fegi lalara pudura | The tiger scares the clever frogs.",
+      "Translate into English",
+      "A | tikebora bidam",
+      "B | lala tikebo vehumli pudura",
+      "C | redesra gonembora fegipo tike",
+      "Translate into Nibare",
+      "D | The tigers will sleep.",
+      "E | The cats scare the clever tigers.",
+      "F | The tiny cats will tickle the sailors.",
+      "Stuck? Find two examples that are nearly the same in English, and see what changes in Nibare.",
+      "An ending can show how many, when, or who does what to whom. Watch the order of the words and the endings.",
+      "Words and endings that you’ve worked out",
+    ].join(" | ")
 }
