@@ -1,16 +1,9 @@
 // Decides whether a test is fair to pose, given the examples.
 import ./grammar { Grammar, Part, Rules, Shape, says }
-import ./solver { Dissent, Pair, fits, has_grammar }
+import ./solver { Dissent, Pair, fits, has_grammar, is_inferred, is_shown }
 
 // Why a test has to be withheld.
 pub type Doubt = too_little_shown(Part) | disputed(Dissent)
-
-// Some word of one of these sentences has this part.
-pub spec fn is_shown(rules: Rules, pairs: [Pair], part: Part) -> Bool {
-  any pair in pairs {
-    any shape in rules.shapes(pair.sentence) { shape.has(part) }
-  }
-}
 
 // Every stem and ending of the answer is in the examples.
 pub spec fn is_covered(rules: Rules, examples: [Pair], answer: Pair) -> Bool {
@@ -78,6 +71,9 @@ pub type Evidence { pub readonly examples: List<Pair>, pub readonly rivals: List
     if fits(truth, @examples) { has_grammar(@rivals, truth) }
   }
 
+  // And no rival is made up.
+  claim every rival in @rivals { is_inferred(rival, @examples) }
+
 pub fn Evidence.new(take examples: List<Pair>) -> Evidence {
   claim result.examples == old examples
 
@@ -87,6 +83,12 @@ pub fn Evidence.new(take examples: List<Pair>) -> Evidence {
 
 pub fn Evidence.add(edit self, example: Pair) {
   @rivals = solver.narrow(@rivals, [example])
+  prove every fit in @rivals { is_inferred(fit, @examples + [example]) } by {
+    if (old @rivals).first_where(each => solver.refines(fit, each, [example])) is some(start) {
+      solver.inference_is_kept(fit, start, @examples, example)
+    }
+  }
+
   @examples.push(example)
 }
 

@@ -29,11 +29,46 @@ pub spec fn fits(truth: Grammar, examples: [Pair]) -> Bool {
   every example in examples { says(truth, example.sentence, example.words) }
 }
 
+// Some word of one of these sentences has this part.
+pub spec fn is_shown(rules: Rules, pairs: [Pair], part: Part) -> Bool {
+  any pair in pairs {
+    any shape in rules.shapes(pair.sentence) { shape.has(part) }
+  }
+}
+
+// The grammar fits the examples, and spells nothing that they don't show.
+pub spec fn is_inferred(rival: Grammar, examples: [Pair]) -> Bool {
+  fits(rival, examples) and every part, _ in rival.lexicon { is_shown(rival.rules, examples, part) }
+}
+
+// `fit` is `start` with just the parts added that it needs to fit these examples.
+pub spec fn refines(fit: Grammar, start: Grammar, examples: [Pair]) -> Bool {
+  fit.rules == start.rules
+    and extends(fit.lexicon, start.lexicon)
+    and fits(fit, examples)
+    and every part, _ in fit.lexicon {
+      start.lexicon.has(part) or is_shown(start.rules, examples, part)
+    }
+}
+
+// `full` is `partial` with just the parts added that it needs to spell this word.
+spec fn completes(full: Lexicon, partial: Lexicon, parts: [Part], word: [u8]) -> Bool {
+  extends(full, partial)
+    and spells(full, parts, word)
+    and every part, _ in full { partial.has(part) or parts.has(part) }
+}
+
 spec fn solves(truth: Lexicon, equations: [Equation]) -> Bool {
   every equation in equations { spells(truth, equation.parts, equation.word) }
 }
 
-// Spelling more parts changes nothing that a grammar could already say.
+// Spelling more parts changes no word that a lexicon could already spell.
+proof fn spelling_is_kept(full: Lexicon, partial: Lexicon, parts: [Part], word: [u8]) {
+  require extends(full, partial), spells(partial, parts, word)
+  claim spells(full, parts, word)
+}
+
+// Nor does it change anything that a grammar could already say.
 proof fn saying_is_kept(full: Grammar, partial: Grammar, answer: Pair) {
   require full.rules == partial.rules, extends(full.lexicon, partial.lexicon)
   require says(partial, answer.sentence, answer.words)
@@ -43,12 +78,26 @@ proof fn saying_is_kept(full: Grammar, partial: Grammar, answer: Pair) {
   prove every at in 0..shapes.size { spells(full.lexicon, shapes[at], answer.words[at]) }
 }
 
+// A grammar that's refined to fit one more example is inferred from all of them.
+pub proof fn inference_is_kept(fit: Grammar, start: Grammar, examples: [Pair], extra: Pair) {
+  require is_inferred(start, examples), refines(fit, start, [extra])
+  claim is_inferred(fit, examples + [extra])
+
+  prove every example in examples { says(fit, example.sentence, example.words) } by {
+    saying_is_kept(fit, start, example)
+  }
+}
+
 // Adds to `found` every way to extend `lexicon` so that `parts` spell `letters`. A part has at
 // least one letter.
 fn add_splits(edit found: List<Lexicon>, take lexicon: Lexicon, parts: [Part], letters: Str) {
   claim (old found).is_prefix_of(found)
   claim every truth: Lexicon {
     if extends(truth, old lexicon) and spells(truth, parts, letters) { has_lexicon(found, truth) }
+  }
+
+  claim every at in (old found).size..found.size {
+    completes(found[at], old lexicon, parts, letters)
   }
 
   part = parts.first() else {
@@ -77,6 +126,10 @@ fn add_splits(edit found: List<Lexicon>, take lexicon: Lexicon, parts: [Part], l
       }
     }
 
+    invariant every at in (old found).size..found.size {
+      completes(found[at], lexicon, parts, letters)
+    }
+
     var guess = copy lexicon
     guess[part] = letters[..size]
     add_splits(edit found, guess, parts[1..], letters[size..])
@@ -89,6 +142,10 @@ fn solutions(take lexicons: List<Lexicon>, equation: Equation) -> List<Lexicon> 
     if has_lexicon(old lexicons, truth) and spells(truth, equation.parts, equation.word) {
       has_lexicon(result, truth)
     }
+  }
+
+  claim every full in result {
+    any partial in old lexicons { completes(full, partial, equation.parts, equation.word) }
   }
 
   var found = List<Lexicon>()
@@ -104,6 +161,18 @@ fn equations(rules: Rules, examples: [Pair]) -> List<Equation>? {
   claim every truth: Grammar {
     if truth.rules == rules and fits(truth, examples) {
       result is some(all) and solves(truth.lexicon, all)
+    }
+  }
+
+  claim if result is some(all) {
+    every fit: Grammar {
+      if fit.rules == rules and solves(fit.lexicon, all) { fits(fit, examples) }
+    }
+  }
+
+  claim if result is some(all) {
+    every equation in all {
+      every part in equation.parts { is_shown(rules, examples, part) }
     }
   }
 
@@ -127,7 +196,12 @@ fn fitting_lexicons(start: Grammar, examples: [Pair]) -> List<Lexicon> {
     }
   }
 
+  claim every lexicon in result {
+    refines(Grammar { rules: start.rules, lexicon }, start, examples)
+  }
+
   var unsolved = equations(start.rules, examples) else return []
+  spec all = unsolved
 
   var lexicons: List<Lexicon> = [start.lexicon]
   while lexicons.first() is some(known) {
@@ -139,12 +213,38 @@ fn fitting_lexicons(start: Grammar, examples: [Pair]) -> List<Lexicon> {
       }
     }
 
+    invariant every equation in unsolved { all.has(equation) }
+    invariant every lexicon in lexicons {
+      extends(lexicon, start.lexicon) and every part, _ in lexicon {
+        start.lexicon.has(part) or is_shown(start.rules, examples, part)
+      }
+    }
+
+    invariant every lexicon in lexicons {
+      every equation in all {
+        unsolved.has(equation) or spells(lexicon, equation.parts, equation.word)
+      }
+    }
+
     // Every guess is put off for as long as possible, or a wrong one would multiply before it's
     // found out. The lexicons all have the same parts, so the first stands for the rest.
     next =
       unsolved.find_min_by(equation => equation.parts.count(part => not known.has(part))) else break
     equation = unsolved.swap_remove(next)
+    spec before = lexicons
     lexicons = solutions(lexicons, equation)
+    prove every lexicon in lexicons {
+      every other in all {
+        unsolved.has(other) or spells(lexicon, other.parts, other.word)
+      }
+    } by {
+      if before.first_where(each => completes(lexicon, each, equation.parts, equation.word))
+          is some(partial) {
+        if spells(partial, other.parts, other.word) {
+          spelling_is_kept(lexicon, partial, other.parts, other.word)
+        }
+      }
+    }
   }
 
   lexicons
@@ -154,6 +254,10 @@ fn fitting_lexicons(start: Grammar, examples: [Pair]) -> List<Lexicon> {
 pub fn narrow(grammars: [Grammar], examples: [Pair]) -> List<Grammar> {
   claim every truth: Grammar {
     if has_grammar(grammars, truth) and fits(truth, examples) { has_grammar(result, truth) }
+  }
+
+  claim every fit in result {
+    any start in grammars { refines(fit, start, examples) }
   }
 
   var fitting = List<Grammar>()
@@ -171,6 +275,8 @@ pub fn fitting_grammars(examples: [Pair]) -> List<Grammar> {
   claim every truth: Grammar {
     if fits(truth, examples) { has_grammar(result, truth) }
   }
+
+  claim every fit in result { is_inferred(fit, examples) }
 
   narrow(grammar.repertoire().map(rules => Grammar { rules, lexicon: Lexicon() }), examples)
 }
