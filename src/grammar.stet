@@ -113,9 +113,27 @@ fn Rules.verb_shape(self, sentence: Sentence) -> Shape {
   }
 }
 
+spec fn is_stem_of_phrase(part: Part, phrase: Phrase) -> Bool {
+  part == :noun(phrase.noun) or (part is :adjective(adjective) and phrase.adjective == adjective)
+}
+
+// The part is one of the sentence's nouns or adjectives, or its verb.
+pub spec fn is_stem_of(part: Part, sentence: Sentence) -> Bool {
+  is_stem_of_phrase(part, sentence.subject)
+    or part == :verb(sentence.verb)
+    or (sentence.object is some(object) and is_stem_of_phrase(part, object))
+}
+
 // Returns the words that say `sentence`, each as its parts.
 pub fn Rules.shapes(self, sentence: Sentence) -> List<Shape> {
   claim never panics
+
+  // Each of the sentence's stems begins a word.
+  claim every stem: Part {
+    if is_stem_of(stem, sentence) {
+      any parts in result { parts.first() == stem }
+    }
+  }
 
   subject_role: Role = if sentence.object is none { :lone_subject } else { :agent }
   var shapes = List<Shape>()
@@ -153,6 +171,9 @@ pub spec fn says(speaker: Grammar, sentence: Sentence, words: [Text]) -> Bool {
 // Returns none if the lexicon lacks one of the parts.
 pub fn spell(lexicon: Lexicon, parts: [Part]) -> Text? {
   claim if result is some(word) { spells(lexicon, parts, word) }
+  claim if result is none {
+    any part in parts { not lexicon.has(part) }
+  }
 
   var word = ""
   for part in parts { word.add(try lexicon.get(part)) }
@@ -162,10 +183,21 @@ pub fn spell(lexicon: Lexicon, parts: [Part]) -> Text? {
 // Returns the words that say `sentence`, or none if the lexicon lacks a part that they need.
 pub fn Grammar.translate(self, sentence: Sentence) -> List<Text>? {
   claim if result is some(words) { says(self, sentence, words) }
+  claim if result is none {
+    any parts in @rules.shapes(sentence) {
+      any part in parts { not @lexicon.has(part) }
+    }
+  }
 
   var words = List<Text>()
   for parts in @rules.shapes(sentence) { words.push(try spell(@lexicon, parts)) }
   words
+}
+
+// A grammar has only one way to say a sentence.
+pub proof fn says_one_thing(speaker: Grammar, sentence: Sentence, words: [Text], other: [Text]) {
+  require says(speaker, sentence, words), says(speaker, sentence, other)
+  claim words == other
 }
 
 // Returns all the rules that treat nouns in this way.

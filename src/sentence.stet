@@ -77,9 +77,33 @@ pub fn Sentence.english(self) -> Text {
   if @object is some(object) { "{start} the {object.english()}." } else { "{start}." }
 }
 
+// The sentence has an object just if its verb takes one.
+pub spec fn is_well_formed(sentence: Sentence) -> Bool {
+  (sentence.object is not none) == sentence.verb.takes_object
+}
+
+spec fn Vocabulary.has_phrase(self, phrase: Phrase) -> Bool {
+  @nouns.has(phrase.noun)
+    and (phrase.adjective is not some(adjective) or @adjectives.has(adjective))
+}
+
+pub spec fn Vocabulary.has_words_of(self, sentence: Sentence) -> Bool {
+  @has_phrase(sentence.subject)
+    and @verbs.has(sentence.verb)
+    and (sentence.object is not some(object) or @has_phrase(object))
+}
+
 fn Vocabulary.phrases(self) -> List<Phrase> {
+  claim every phrase: Phrase {
+    if @has_phrase(phrase) { result.has(phrase) }
+  }
+
   var phrases = List<Phrase>()
-  for noun in @nouns {
+  for done, noun in @nouns {
+    invariant every phrase: Phrase {
+      if @has_phrase(phrase) and @nouns[..done].has(phrase.noun) { phrases.has(phrase) }
+    }
+
     for is_plural in [false, true] {
       phrases.push(Phrase { noun, is_plural })
       for adjective in @adjectives { phrases.push(Phrase { noun, is_plural, adjective }) }
@@ -89,19 +113,56 @@ fn Vocabulary.phrases(self) -> List<Phrase> {
   phrases
 }
 
+// Returns the sentences with this subject and verb, in every tense and with every object.
+fn clauses(subject: Phrase, verb: Verb, objects: [Phrase]) -> List<Sentence> {
+  claim every sentence in result { is_well_formed(sentence) }
+  claim every sentence: Sentence {
+    if sentence.subject == subject
+        and sentence.verb == verb
+        and is_well_formed(sentence)
+        and (sentence.object is not some(object) or objects.has(object)) {
+      result.has(sentence)
+    }
+  }
+
+  if not verb.takes_object {
+    return Tense.all.map(tense => Sentence { subject, verb, tense })
+  }
+
+  Tense.all.flat_map(tense => objects.map(object => Sentence { subject, verb, tense, object }))
+}
+
 // Returns everything that can be said with these words.
 pub fn Vocabulary.sentences(self) -> List<Sentence> {
+  claim every sentence in result { is_well_formed(sentence) }
+  claim every sentence: Sentence {
+    if is_well_formed(sentence) and @has_words_of(sentence) { result.has(sentence) }
+  }
+
   phrases = @phrases()
   var sentences = List<Sentence>()
-  for subject in phrases {
-    for verb in @verbs {
-      for tense in Tense.all {
-        if verb.takes_object {
-          for object in phrases { sentences.push(Sentence { subject, verb, tense, object }) }
-        } else {
-          sentences.push(Sentence { subject, verb, tense })
+  for subjects_done, subject in phrases {
+    invariant every sentence: Sentence {
+      if is_well_formed(sentence)
+          and @has_words_of(sentence)
+          and phrases[..subjects_done].has(sentence.subject) {
+        sentences.has(sentence)
+      }
+    }
+
+    spec before = sentences
+    for verbs_done, verb in @verbs {
+      invariant before.is_prefix_of(sentences)
+      invariant every sentence: Sentence {
+        if is_well_formed(sentence)
+            and @has_words_of(sentence)
+            and sentence.subject == subject
+            and @verbs[..verbs_done].has(sentence.verb) {
+          sentences.has(sentence)
         }
       }
+
+      sentences.append(clauses(subject, verb, phrases))
     }
   }
 

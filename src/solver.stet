@@ -1,7 +1,7 @@
 // Works out what a set of examples leaves open. It sees only what the sheet shows, which is whole
 // words and their English, so it has to find the rules, the stems and the endings for itself.
-import ./grammar { Grammar, Lexicon, Part, Rules, Shape, says, spells }
-import ./sentence { Sentence, Vocabulary }
+import ./grammar { Grammar, Lexicon, Part, Rules, Shape, is_stem_of, says, spells }
+import ./sentence { Sentence, Vocabulary, is_well_formed }
 
 // A sentence in both languages.
 pub data Pair { sentence: Sentence, words: List<Text> }
@@ -281,10 +281,21 @@ pub fn fitting_grammars(examples: [Pair]) -> List<Grammar> {
   narrow(grammar.repertoire().map(rules => Grammar { rules, lexicon: Lexicon() }), examples)
 }
 
-// Returns every meaning that the grammar would say with these words.
-pub fn readings(reader: Grammar, words: List<Text>) -> List<Sentence> {
+// Returns the stems that one of these words begins with.
+fn possible_stems(lexicon: Lexicon, words: [Text]) -> Vocabulary {
+  claim every part, letters in lexicon {
+    if words.any(word => word.starts_with(letters)) {
+      match part {
+        :noun(noun) => result.nouns.has(noun)
+        :verb(verb) => result.verbs.has(verb)
+        :adjective(adjective) => result.adjectives.has(adjective)
+        :ending(_) => true
+      }
+    }
+  }
+
   var possible = Vocabulary { nouns: [], verbs: [], adjectives: [] }
-  for part, letters in reader.lexicon {
+  for part, letters in lexicon {
     if not words.any(word => word.starts_with(letters)) { continue }
     match part {
       :noun(noun) => possible.nouns.push(noun)
@@ -294,7 +305,46 @@ pub fn readings(reader: Grammar, words: List<Text>) -> List<Sentence> {
     }
   }
 
-  possible.sentences().filter(sentence => reader.translate(sentence) == words)
+  possible
+}
+
+proof fn stem_begins_a_word(reader: Grammar, sentence: Sentence, words: [Text], stem: Part) {
+  require says(reader, sentence, words), is_stem_of(stem, sentence)
+  claim reader.lexicon.get(stem) is some(letters) and words.any(word => word.starts_with(letters))
+}
+
+fn is_said_as(speaker: Grammar, sentence: Sentence, words: List<Text>) -> Bool {
+  claim result == says(speaker, sentence, words)
+
+  speaker.translate(sentence) == words
+}
+
+// Returns every meaning that the grammar would say with these words.
+pub fn readings(reader: Grammar, words: List<Text>) -> List<Sentence> {
+  claim every sentence in result { is_well_formed(sentence) and says(reader, sentence, words) }
+  claim every sentence: Sentence {
+    if is_well_formed(sentence) and says(reader, sentence, words) { result.has(sentence) }
+  }
+
+  possible = possible_stems(reader.lexicon, words)
+  prove every sentence: Sentence {
+    if says(reader, sentence, words) { possible.has_words_of(sentence) }
+  } by {
+    stem_begins_a_word(reader, sentence, words, :verb(sentence.verb))
+    stem_begins_a_word(reader, sentence, words, :noun(sentence.subject.noun))
+    if sentence.subject.adjective is some(adjective) {
+      stem_begins_a_word(reader, sentence, words, :adjective(adjective))
+    }
+
+    if sentence.object is some(object) {
+      stem_begins_a_word(reader, sentence, words, :noun(object.noun))
+      if object.adjective is some(adjective) {
+        stem_begins_a_word(reader, sentence, words, :adjective(adjective))
+      }
+    }
+  }
+
+  possible.sentences().filter(sentence => is_said_as(reader, sentence, words))
 }
 
 // How a grammar that fits the examples can differ from the key.
