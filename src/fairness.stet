@@ -1,21 +1,26 @@
 // Decides whether a test is fair to pose, given the examples.
 import ./grammar { Grammar, Part, Rules, Shape, says }
-import ./solver { Dissent, Pair, fits, has_grammar, is_inferred, is_shown }
+import ./sentence { Sentence }
+import ./solver { Dissent, Pair, fits, has_grammar, is_covered, is_inferred, reads_as }
 
 // Why a test has to be withheld.
 pub type Doubt = too_little_shown(Part) | disputed(Dissent)
-
-// Every stem and ending of the answer is in the examples.
-pub spec fn is_covered(rules: Rules, examples: [Pair], answer: Pair) -> Bool {
-  every shape in rules.shapes(answer.sentence) {
-    every part in shape { is_shown(rules, examples, part) }
-  }
-}
 
 // Every grammar that fits the examples translates the test's English as the key does.
 pub spec fn is_settled(examples: [Pair], answer: Pair) -> Bool {
   every rival: Grammar {
     if fits(rival, examples) { says(rival, answer.sentence, answer.words) }
+  }
+}
+
+// No grammar that fits the examples reads the test's words as anything but the key's English.
+pub spec fn has_one_reading(examples: [Pair], answer: Pair) -> Bool {
+  every rival: Grammar {
+    every meaning: Sentence {
+      if fits(rival, examples) and reads_as(rival, examples, answer.words, meaning) {
+        meaning == answer.sentence
+      }
+    }
   }
 }
 
@@ -52,7 +57,7 @@ pub fn missing_sightings(part: Part, shown: [Shape]) -> Int {
 
 // Returns a part of the answer that the examples don't show enough of.
 pub fn unshown_part(rules: Rules, examples: [Pair], answer: Pair) -> Part? {
-  claim if result is none { is_covered(rules, examples, answer) }
+  claim if result is none { is_covered(rules, examples, answer.sentence) }
 
   shown = word_shapes(rules, examples)
   for shape in rules.shapes(answer.sentence) {
@@ -95,9 +100,27 @@ pub fn Evidence.add(edit self, example: Pair) {
 // Returns none if the test is fair. `rules` are the true ones.
 pub fn Evidence.doubt(self, rules: Rules, answer: Pair) -> Doubt? {
   claim if result is none {
-    is_covered(rules, @examples, answer) and is_settled(@examples, answer)
+    is_covered(rules, @examples, answer.sentence)
+      and is_settled(@examples, answer)
+      and has_one_reading(@examples, answer)
   }
 
   if unshown_part(rules, @examples, answer) is some(part) { return :too_little_shown(part) }
-  :disputed(try solver.first_dissent(@rivals, answer))
+  if solver.first_dissent(@rivals, answer) is some(dissent) { return :disputed(dissent) }
+
+  prove every truth: Grammar {
+    every meaning: Sentence {
+      if fits(truth, @examples) and reads_as(truth, @examples, answer.words, meaning) {
+        meaning == answer.sentence
+      }
+    }
+  } by {
+    if @rivals.first_where(
+      each => each.rules == truth.rules and solver.extends(truth.lexicon, each.lexicon)
+    ) is some(rival) {
+      solver.reading_is_shared(truth, rival, @examples, answer.words, meaning)
+    }
+  }
+
+  none
 }

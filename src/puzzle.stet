@@ -19,9 +19,12 @@ pub type Puzzle {
   // Any two grammars that fit the examples put a test into the same words, which are the key's.
   claim every test in @tests { fairness.is_settled(@examples, test) }
 
+  // None of them reads a test's words as any English but the key's.
+  claim every test in @tests { fairness.has_one_reading(@examples, test) }
+
   // Every word and ending that an answer needs appears in the examples.
   claim every test in @tests {
-    fairness.is_covered(@language.grammar.rules, @examples, test)
+    solver.is_covered(@language.grammar.rules, @examples, test.sentence)
   }
 
   // The examples follow the language's grammar exactly. So, by the first claim, do the tests.

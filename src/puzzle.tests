@@ -30,7 +30,7 @@ test "a puzzle poses all six tests, and needs each of its examples" (seed: u64) 
   expect_sound(puzzle)
 }
 
-// The claims cover translation from English. This tries the other direction in the slow way.
+// This tries every meaning, and so doesn't rest on how the claims define a reading.
 test "no grammar that fits has a second meaning for a test's words" (seed: u64) {
   puzzle = make(seed)
   meanings = puzzle.language.vocabulary.sentences()

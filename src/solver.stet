@@ -36,6 +36,20 @@ pub spec fn is_shown(rules: Rules, pairs: [Pair], part: Part) -> Bool {
   }
 }
 
+// Every stem and ending of the sentence is in the examples.
+pub spec fn is_covered(rules: Rules, examples: [Pair], sentence: Sentence) -> Bool {
+  every shape in rules.shapes(sentence) {
+    every part in shape { is_shown(rules, examples, part) }
+  }
+}
+
+// The grammar can read these words as this meaning, using only parts that the examples show.
+pub spec fn reads_as(reader: Grammar, examples: [Pair], words: [Text], meaning: Sentence) -> Bool {
+  is_well_formed(meaning)
+    and says(reader, meaning, words)
+    and is_covered(reader.rules, examples, meaning)
+}
+
 // The grammar fits the examples, and spells nothing that they don't show.
 pub spec fn is_inferred(rival: Grammar, examples: [Pair]) -> Bool {
   fits(rival, examples) and every part, _ in rival.lexicon { is_shown(rival.rules, examples, part) }
@@ -85,6 +99,41 @@ pub proof fn inference_is_kept(fit: Grammar, start: Grammar, examples: [Pair], e
 
   prove every example in examples { says(fit, example.sentence, example.words) } by {
     saying_is_kept(fit, start, example)
+  }
+}
+
+proof fn spelling_is_shared(full: Lexicon, partial: Lexicon, parts: [Part], word: [u8]) {
+  require extends(full, partial),
+    spells(full, parts, word),
+    every part in parts { partial.has(part) }
+  claim spells(partial, parts, word)
+}
+
+// A grammar that fits the examples spells all that they show.
+pub proof fn shown_is_spelled(rival: Grammar, examples: [Pair], part: Part) {
+  require fits(rival, examples), is_shown(rival.rules, examples, part)
+  claim rival.lexicon.has(part)
+}
+
+// A reading uses only what the examples show, so the parts that `partial` lacks don't matter to it.
+pub proof fn reading_is_shared(
+  full: Grammar,
+  partial: Grammar,
+  examples: [Pair],
+  words: [Text],
+  meaning: Sentence,
+) {
+  require full.rules == partial.rules, extends(full.lexicon, partial.lexicon)
+  require fits(partial, examples), reads_as(full, examples, words, meaning)
+  claim says(partial, meaning, words)
+
+  shapes = partial.rules.shapes(meaning)
+  prove every at in 0..shapes.size { spells(partial.lexicon, shapes[at], words[at]) } by {
+    prove every part in shapes[at] { partial.lexicon.has(part) } by {
+      shown_is_spelled(partial, examples, part)
+    }
+
+    spelling_is_shared(full.lexicon, partial.lexicon, shapes[at], words[at])
   }
 }
 
@@ -353,9 +402,16 @@ pub type Dissent =
   | says(List<Text>)  // It puts the English into these other words.
   | reads(Sentence)   // It could also read the words this way.
 
+// The grammar translates the test as the key does, in both directions.
+pub spec fn agrees(rival: Grammar, answer: Pair) -> Bool {
+  says(rival, answer.sentence, answer.words) and every meaning: Sentence {
+    if is_well_formed(meaning) and says(rival, meaning, answer.words) { meaning == answer.sentence }
+  }
+}
+
 // Returns none if the grammar translates the test as the key does, in both directions.
 pub fn dissent(rival: Grammar, answer: Pair) -> Dissent? {
-  claim if result is none { says(rival, answer.sentence, answer.words) }
+  claim if result is none { agrees(rival, answer) }
 
   words = rival.translate(answer.sentence) else return :cannot_say
   if words != answer.words { return :says(words) }
@@ -365,6 +421,10 @@ pub fn dissent(rival: Grammar, answer: Pair) -> Dissent? {
 
 // Returns none if all of the grammars agree with the key.
 pub fn first_dissent(rivals: [Grammar], answer: Pair) -> Dissent? {
+  claim if result is none {
+    every rival in rivals { agrees(rival, answer) }
+  }
+
   claim if result is none {
     every truth: Grammar {
       if has_grammar(rivals, truth) { says(truth, answer.sentence, answer.words) }
