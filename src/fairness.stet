@@ -1,10 +1,36 @@
 // Decides whether a test is fair to pose, given the examples.
 import ./grammar { Grammar, Part, Rules, Shape, says }
 import ./sentence { Sentence }
-import ./solver { Dissent, Pair, fits, has_grammar, is_covered, is_inferred, reads_as }
+import ./solver { Dissent, Pair, fits, has_grammar, is_covered, is_inferred, is_shown, reads_as }
 
 // Why a test has to be withheld.
 pub type Doubt = too_little_shown(Part) | disputed(Dissent)
+
+// Some word of one of these sentences has this part, and begins with this stem.
+spec fn is_shown_on(rules: Rules, pairs: [Pair], part: Part, stem: Part) -> Bool {
+  any pair in pairs {
+    any shape in rules.shapes(pair.sentence) { shape.has(part) and shape[0] == stem }
+  }
+}
+
+// The examples show this part, and if it's an ending, they show it on two different stems.
+pub spec fn stands_out(rules: Rules, examples: [Pair], part: Part) -> Bool {
+  if part is not :ending(_) { return is_shown(rules, examples, part) }
+  any stem: Part {
+    any other: Part {
+      stem != other
+        and is_shown_on(rules, examples, part, stem)
+        and is_shown_on(rules, examples, part, other)
+    }
+  }
+}
+
+// Every stem and ending of the answer stands out in the examples.
+pub spec fn is_taught(rules: Rules, examples: [Pair], answer: Pair) -> Bool {
+  every shape in rules.shapes(answer.sentence) {
+    every part in shape { stands_out(rules, examples, part) }
+  }
+}
 
 // Every grammar that fits the examples translates the test's English as the key does.
 pub spec fn is_settled(examples: [Pair], answer: Pair) -> Bool {
@@ -30,6 +56,10 @@ pub fn word_shapes(rules: Rules, pairs: [Pair]) -> List<Shape> {
     any pair in pairs { rules.shapes(pair.sentence).has(shape) }
   }
 
+  claim every pair in pairs {
+    every shape in rules.shapes(pair.sentence) { result.has(shape) }
+  }
+
   var shapes = List<Shape>()
   for pair in pairs {
     for shape in rules.shapes(pair.sentence) { shapes.push_unique(shape) }
@@ -46,7 +76,11 @@ pub fn parts_of(rules: Rules, pairs: [Pair]) -> List<Part> {
 // Returns how many more sightings a beginner needs of this part, having seen the words in `shown`.
 // A stem has to be seen once. An ending has to be seen on two stems, or it wouldn't stand out.
 pub fn missing_sightings(part: Part, shown: [Shape]) -> Int {
-  claim result > 0 or any shape in shown { shape.has(part) }
+  claim (result <= 0) == any shape in shown {
+    shape.has(part)
+      and (part is not :ending(_)
+        or any other in shown { other.has(part) and other[0] != shape[0] })
+  }
 
   first = shown.first_where(shape => shape.has(part))
     else return if part is :ending(_) { 2 } else { 1 }
@@ -57,7 +91,13 @@ pub fn missing_sightings(part: Part, shown: [Shape]) -> Int {
 
 // Returns a part of the answer that the examples don't show enough of.
 pub fn unshown_part(rules: Rules, examples: [Pair], answer: Pair) -> Part? {
-  claim if result is none { is_covered(rules, examples, answer.sentence) }
+  claim if result is none {
+    is_covered(rules, examples, answer.sentence) and is_taught(rules, examples, answer)
+  }
+
+  claim if result is some(part) {
+    is_shown(rules, [answer], part) and not stands_out(rules, examples, part)
+  }
 
   shown = word_shapes(rules, examples)
   for shape in rules.shapes(answer.sentence) {
@@ -101,6 +141,7 @@ pub fn Evidence.add(edit self, example: Pair) {
 pub fn Evidence.doubt(self, rules: Rules, answer: Pair) -> Doubt? {
   claim if result is none {
     is_covered(rules, @examples, answer.sentence)
+      and is_taught(rules, @examples, answer)
       and is_settled(@examples, answer)
       and has_one_reading(@examples, answer)
   }

@@ -128,6 +128,13 @@ pub spec fn is_stem_of(part: Part, sentence: Sentence) -> Bool {
 pub fn Rules.shapes(self, sentence: Sentence) -> List<Shape> {
   claim never panics
 
+  // Each word is one of the sentence's stems, followed by endings.
+  claim every parts in result {
+    parts.first() is some(stem)
+      and is_stem_of(stem, sentence)
+      and every at in 1..parts.size { parts[at] is :ending(_) }
+  }
+
   // Each of the sentence's stems begins a word.
   claim every stem: Part {
     if is_stem_of(stem, sentence) {

@@ -27,6 +27,9 @@ pub type Puzzle {
     solver.is_covered(@language.grammar.rules, @examples, test.sentence)
   }
 
+  // Each of those endings is seen on two different stems.
+  claim every test in @tests { fairness.is_taught(@language.grammar.rules, @examples, test) }
+
   // The examples follow the language's grammar exactly. So, by the first claim, do the tests.
   claim solver.fits(@language.grammar, @examples)
 
