@@ -1,5 +1,5 @@
 // Decides whether a test is fair to pose, given the examples.
-import ./grammar { Grammar, Part, Rules, Shape, says }
+import ./grammar { Grammar, Part, Rules, Shape, is_stem_of, says }
 import ./sentence { Sentence }
 import ./solver { Dissent, Pair, fits, has_grammar, is_covered, is_inferred, is_shown, reads_as }
 
@@ -47,6 +47,80 @@ pub spec fn has_one_reading(examples: [Pair], answer: Pair) -> Bool {
         meaning == answer.sentence
       }
     }
+  }
+}
+
+// A test may be posed just if this holds. `rules` are the true ones.
+pub spec fn is_fair(rules: Rules, examples: [Pair], answer: Pair) -> Bool {
+  is_covered(rules, examples, answer.sentence)
+    and is_taught(rules, examples, answer)
+    and is_settled(examples, answer)
+    and has_one_reading(examples, answer)
+}
+
+// The rival differs from the key as the key would say that it does.
+spec fn disputes(rival: Grammar, examples: [Pair], answer: Pair, how: Dissent) -> Bool {
+  match how {
+    :cannot_say => any shape in rival.rules.shapes(answer.sentence) {
+      any part in shape {
+        part is :ending(_) and not is_shown(rival.rules, examples, part)
+      }
+    }
+    :says(words) => says(rival, answer.sentence, words) and words != answer.words
+    :reads(other) => reads_as(rival, examples, answer.words, other) and other != answer.sentence
+  }
+}
+
+// The doubt is a true statement about this test and these examples.
+pub spec fn is_true_of(doubt: Doubt, rules: Rules, examples: [Pair], answer: Pair) -> Bool {
+  match doubt {
+    :too_little_shown(part) =>
+      is_shown(rules, [answer], part) and not stands_out(rules, examples, part)
+    :disputed(how) => any rival: Grammar {
+      fits(rival, examples) and disputes(rival, examples, answer, how)
+    }
+  }
+}
+
+// Which stems a sentence has doesn't depend on the rules.
+proof fn stem_is_shown_by_any_rules(rules: Rules, others: Rules, pairs: [Pair], stem: Part) {
+  require stem is not :ending(_), is_shown(rules, pairs, stem)
+  claim is_shown(others, pairs, stem)
+
+  prove any pair in pairs { is_stem_of(stem, pair.sentence) }
+}
+
+// The dissent of a grammar that was inferred from the examples makes a test unfair.
+proof fn dissent_is_a_dispute(
+  rules: Rules,
+  rival: Grammar,
+  examples: [Pair],
+  answer: Pair,
+  how: Dissent,
+) {
+  require is_inferred(rival, examples), solver.dissents(rival, answer, how)
+  require is_covered(rules, examples, answer.sentence)
+  claim disputes(rival, examples, answer, how)
+  claim not (is_settled(examples, answer) and has_one_reading(examples, answer))
+
+  match how {
+    :cannot_say => prove every shape in rival.rules.shapes(answer.sentence) {
+      every part in shape {
+        rival.lexicon.has(part)
+          or (part is :ending(_) and not is_shown(rival.rules, examples, part))
+      }
+    } by {
+      if part is not :ending(_) {
+        prove is_stem_of(part, answer.sentence)
+        stem_is_shown_by_any_rules(rules, rival.rules, examples, part)
+      }
+
+      if is_shown(rival.rules, examples, part) { solver.shown_is_spelled(rival, examples, part) }
+    }
+    :says(words) => if says(rival, answer.sentence, answer.words) {
+      grammar.says_one_thing(rival, answer.sentence, words, answer.words)
+    }
+    :reads(other) => prove is_covered(rival.rules, examples, other)
   }
 }
 
@@ -139,15 +213,20 @@ pub fn Evidence.add(edit self, example: Pair) {
 
 // Returns none if the test is fair. `rules` are the true ones.
 pub fn Evidence.doubt(self, rules: Rules, answer: Pair) -> Doubt? {
-  claim if result is none {
-    is_covered(rules, @examples, answer.sentence)
-      and is_taught(rules, @examples, answer)
-      and is_settled(@examples, answer)
-      and has_one_reading(@examples, answer)
-  }
+  claim (result is none) == is_fair(rules, @examples, answer)
+  claim if result is some(doubt) { is_true_of(doubt, rules, @examples, answer) }
 
   if unshown_part(rules, @examples, answer) is some(part) { return :too_little_shown(part) }
-  if solver.first_dissent(@rivals, answer) is some(dissent) { return :disputed(dissent) }
+  if solver.first_dissent(@rivals, answer) is some(how) {
+    prove is_true_of(:disputed(how), rules, @examples, answer)
+        and not is_fair(rules, @examples, answer) by {
+      if @rivals.first_where(each => solver.dissents(each, answer, how)) is some(rival) {
+        dissent_is_a_dispute(rules, rival, @examples, answer, how)
+      }
+    }
+
+    return :disputed(how)
+  }
 
   prove every truth: Grammar {
     every meaning: Sentence {

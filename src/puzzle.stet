@@ -30,6 +30,12 @@ pub type Puzzle {
   // Each of those endings is seen on two different stems.
   claim every test in @tests { fairness.is_taught(@language.grammar.rules, @examples, test) }
 
+  // No fair test is withheld, and the reason that's given is true.
+  claim every each in @withheld {
+    not fairness.is_fair(@language.grammar.rules, @examples, each.test)
+      and fairness.is_true_of(each.doubt, @language.grammar.rules, @examples, each.test)
+  }
+
   // The examples follow the language's grammar exactly. So, by the first claim, do the tests.
   claim solver.fits(@language.grammar, @examples)
 
@@ -71,6 +77,12 @@ fn just_enough(rules: Rules, chosen: Evidence, tests: [Pair]) -> List<Pair> {
 
 // This is the only way to make a Puzzle, and it trusts nothing about how the sentences were chosen.
 fn pose(seed: u64, tongue: Language, examples: [Pair], candidates: [Pair]) -> Puzzle {
+  // No test is lost or made up, and the fair ones are posed.
+  claim result.tests
+    == candidates.filter(test => fairness.is_fair(tongue.grammar.rules, examples, test))
+  claim result.withheld.map(each => each.test)
+    == candidates.filter(test => not fairness.is_fair(tongue.grammar.rules, examples, test))
+
   for example in examples {
     if tongue.say(example.sentence) != example.words { panic("an example breaks the grammar") }
   }

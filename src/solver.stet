@@ -409,9 +409,22 @@ pub spec fn agrees(rival: Grammar, answer: Pair) -> Bool {
   }
 }
 
+// The grammar differs from the key in this way.
+pub spec fn dissents(rival: Grammar, answer: Pair, how: Dissent) -> Bool {
+  match how {
+    :cannot_say => any shape in rival.rules.shapes(answer.sentence) {
+      any part in shape { not rival.lexicon.has(part) }
+    }
+    :says(words) => says(rival, answer.sentence, words) and words != answer.words
+    :reads(other) =>
+      is_well_formed(other) and says(rival, other, answer.words) and other != answer.sentence
+  }
+}
+
 // Returns none if the grammar translates the test as the key does, in both directions.
 pub fn dissent(rival: Grammar, answer: Pair) -> Dissent? {
   claim if result is none { agrees(rival, answer) }
+  claim if result is some(how) { dissents(rival, answer, how) }
 
   words = rival.translate(answer.sentence) else return :cannot_say
   if words != answer.words { return :says(words) }
@@ -421,6 +434,10 @@ pub fn dissent(rival: Grammar, answer: Pair) -> Dissent? {
 
 // Returns none if all of the grammars agree with the key.
 pub fn first_dissent(rivals: [Grammar], answer: Pair) -> Dissent? {
+  claim if result is some(how) {
+    any rival in rivals { dissents(rival, answer, how) }
+  }
+
   claim if result is none {
     every rival in rivals { agrees(rival, answer) }
   }
