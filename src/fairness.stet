@@ -201,6 +201,8 @@ pub fn Evidence.new(take examples: List<Pair>) -> Evidence {
 }
 
 pub fn Evidence.add(edit self, example: Pair) {
+  claim @examples == old @examples + [example]
+
   @rivals = solver.narrow(@rivals, [example])
   prove every fit in @rivals { is_inferred(fit, @examples + [example]) } by {
     if (old @rivals).first_where(each => solver.refines(fit, each, [example])) is some(start) {

@@ -1,6 +1,6 @@
 // Invents a language: its rules, what it has words for, and how they're spelled.
 import random { Rng }
-import ./grammar { Ending, Grammar, Lexicon, Part, Rules }
+import ./grammar { Ending, Grammar, Lexicon, Part, Rules, says }
 import ./sentence { Adjective, Noun, Sentence, Tense, Verb, Vocabulary }
 
 pub data Language { name: Text, vocabulary: Vocabulary, grammar: Grammar }
@@ -142,5 +142,7 @@ pub fn invent(edit rng: Rng) -> Language {
 
 // Returns the words that say `sentence`, which has to keep to the language's vocabulary.
 pub fn Language.say(self, sentence: Sentence) -> List<Text> {
+  claim says(@grammar, sentence, result)
+
   @grammar.translate(sentence) else panic("a language spells every part of its own sentences")
 }

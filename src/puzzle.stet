@@ -2,7 +2,7 @@
 import random
 import ./contrast
 import ./fairness { Doubt, Evidence }
-import ./grammar { Rules }
+import ./grammar { Grammar, Rules }
 import ./language { Language }
 import ./selection
 import ./solver { Pair }
@@ -36,8 +36,17 @@ pub type Puzzle {
       and fairness.is_true_of(each.doubt, @language.grammar.rules, @examples, each.test)
   }
 
-  // The examples follow the language's grammar exactly. So, by the first claim, do the tests.
-  claim solver.fits(@language.grammar, @examples)
+  // Every sentence follows the language's grammar exactly, even one that's only in the key.
+  claim solver.is_grammatical(@language.grammar, @examples)
+  claim solver.is_grammatical(@language.grammar, @tests)
+  claim solver.is_grammatical(@language.grammar, @withheld.map(each => each.test))
+
+  // No test is an example, in either language.
+  claim every test in @tests {
+    every example in @examples {
+      test.sentence != example.sentence and test.words != example.words
+    }
+  }
 
 // So few examples were allowed that every test had to be withheld.
 pub data NoFairTest { fewest_examples: Size }
@@ -69,23 +78,40 @@ fn find_spare(rules: Rules, examples: [Pair], tests: [Pair]) -> Int? {
 
 // A later contrast can do an earlier one's work, so this drops those that no fair test needs.
 fn just_enough(rules: Rules, chosen: Evidence, tests: [Pair]) -> List<Pair> {
+  claim every example in result { chosen.examples.has(example) }
+
   fair = tests.filter(test => chosen.doubt(rules, test) is none)
   var examples = copy chosen.examples
   while find_spare(rules, examples, fair) is some(at) { examples.remove(at) }
   examples
 }
 
-// This is the only way to make a Puzzle, and it trusts nothing about how the sentences were chosen.
+// Two different pairs differ in both languages, if one of them has a single reading.
+proof fn test_is_unlike_example(truth: Grammar, examples: [Pair], test: Pair, example: Pair) {
+  require solver.is_grammatical(truth, examples), examples.has(example), not examples.has(test)
+  require grammar.says(truth, test.sentence, test.words), fairness.has_one_reading(examples, test)
+  claim test.sentence != example.sentence and test.words != example.words
+
+  prove solver.reads_as(truth, examples, example.words, example.sentence)
+
+  if test.sentence == example.sentence {
+    grammar.says_one_thing(truth, test.sentence, test.words, example.words)
+  }
+}
+
+// This is the only way to make a Puzzle. It decides for itself which tests are fair.
 fn pose(seed: u64, tongue: Language, examples: [Pair], candidates: [Pair]) -> Puzzle {
+  proved require solver.is_grammatical(tongue.grammar, examples)
+  proved require solver.is_grammatical(tongue.grammar, candidates)
+  proved require every test in candidates { not examples.has(test) }
+
+  claim result.seed == seed and identical(result.language, tongue) and result.examples == examples
+
   // No test is lost or made up, and the fair ones are posed.
   claim result.tests
     == candidates.filter(test => fairness.is_fair(tongue.grammar.rules, examples, test))
   claim result.withheld.map(each => each.test)
     == candidates.filter(test => not fairness.is_fair(tongue.grammar.rules, examples, test))
-
-  for example in examples {
-    if tongue.say(example.sentence) != example.words { panic("an example breaks the grammar") }
-  }
 
   evidence = Evidence(examples)
   var tests = List<Pair>(), withheld = List<Withheld>()
@@ -96,11 +122,22 @@ fn pose(seed: u64, tongue: Language, examples: [Pair], candidates: [Pair]) -> Pu
     }
   }
 
+  prove every test in tests {
+    every example in examples {
+      test.sentence != example.sentence and test.words != example.words
+    }
+  } by {
+    test_is_unlike_example(tongue.grammar, examples, test, example)
+  }
+
   Puzzle { seed, language: tongue, examples, tests, withheld }
 }
 
 // This and the drawing use no ports, so nothing but the seed and the limit can affect the pages.
 pub fn make(seed: u64, max_examples: Size? = none) -> Puzzle uses nothing {
+  claim if succeeds { result.seed == seed and not result.tests.is_empty() }
+  claim if succeeds and max_examples is some(limit) { result.examples.size <= limit }
+
   var rng = random.new(seed)
   tongue = language.invent(edit rng)
   rules = tongue.grammar.rules

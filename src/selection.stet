@@ -23,6 +23,8 @@ fn is_natural(sentence: Sentence) -> Bool {
 
 // Returns the sentences that a puzzle may use, in a random order.
 pub fn candidates(edit rng: Rng, tongue: Language) -> List<Pair> {
+  claim solver.is_grammatical(tongue.grammar, result)
+
   var sentences = tongue.vocabulary.sentences().filter(sentence => is_natural(sentence))
   rng.shuffle(edit sentences)
   sentences.map(sentence => Pair { sentence, words: tongue.say(sentence) })
@@ -34,6 +36,8 @@ fn part_count(rules: Rules, pair: Pair) -> Int {
 
 // Returns varied tests that together use the whole language, with the shortest first.
 pub fn choose_tests(edit rng: Rng, truth: Grammar, pool: [Pair]) -> List<Pair> {
+  claim every test in result { pool.has(test) }
+
   intransitive = pool.filter(pair => pair.sentence.object is none)
   transitive = pool.filter(pair => pair.sentence.object is not none)
   loop {
@@ -70,6 +74,8 @@ fn repetitions(examples: [Pair], extra: Sentence) -> Int {
 // Returns the most useful sentence that's an easy contrast with one of the examples, or failing
 // that, the nearest that's of any use.
 fn best_contrast(pool: [Pair], tests: [Pair], examples: [Pair], gain: fn(Pair) -> Int) -> Pair? {
+  claim if result is some(best) { pool.has(best) }
+
   distances = pool.map(pair => {
     examples.map(example => contrast.changes(example.sentence, pair.sentence)).min() else 0
   })
@@ -100,6 +106,8 @@ fn best_contrast(pool: [Pair], tests: [Pair], examples: [Pair], gain: fn(Pair) -
 // Starts from the plainest sentence with an object, and adds contrasts until every part of the
 // tests has been shown.
 fn introduce_parts(rules: Rules, pool: [Pair], tests: [Pair]) -> List<Pair> {
+  claim every example in result { pool.has(example) }
+
   opener = pool
       .filter(pair => pair.sentence.object is not none)
       .min_by(pair => (part_count(rules, pair), pair.sentence.tense != :present))
@@ -125,6 +133,8 @@ fn introduce_parts(rules: Rules, pool: [Pair], tests: [Pair]) -> List<Pair> {
 // Adds contrasts until all the grammars that fit agree on the tests, or no sentence would help.
 // `pool` has the sentences that may be examples, so it mustn't have any test.
 pub fn choose_examples(edit rng: Rng, rules: Rules, pool: [Pair], tests: [Pair]) -> Evidence {
+  claim every example in result.examples { pool.has(example) }
+
   var evidence = Evidence(introduce_parts(rules, pool, tests))
   loop {
     dissenters =

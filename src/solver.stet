@@ -29,6 +29,11 @@ pub spec fn fits(truth: Grammar, examples: [Pair]) -> Bool {
   every example in examples { says(truth, example.sentence, example.words) }
 }
 
+// Each of these sentences is well formed, and its words are the grammar's.
+pub spec fn is_grammatical(truth: Grammar, pairs: [Pair]) -> Bool {
+  fits(truth, pairs) and every pair in pairs { is_well_formed(pair.sentence) }
+}
+
 // Some word of one of these sentences has this part.
 pub spec fn is_shown(rules: Rules, pairs: [Pair], part: Part) -> Bool {
   any pair in pairs {
