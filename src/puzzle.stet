@@ -48,10 +48,31 @@ pub type Puzzle {
     }
   }
 
+// The example has one of these to be compared with.
+spec fn has_contrast(examples: [Pair], example: Pair) -> Bool {
+  any other in examples {
+    other.sentence != example.sentence
+      and contrast.changes(example.sentence, other.sentence) <= contrast.easy_changes
+  }
+}
+
+// Without the example at `at`, some test would be unfair, or another example would lose its only
+// close contrast.
+spec fn is_needed(rules: Rules, examples: [Pair], tests: [Pair], at: Int) -> Bool {
+  require 0 <= at < examples.size
+
+  fewer = examples.without(at)
+  (any test in tests { not fairness.is_fair(rules, fewer, test) }) or any example in fewer {
+    has_contrast(examples, example) and not has_contrast(fewer, example)
+  }
+}
+
 // So few examples were allowed that every test had to be withheld.
 pub data NoFairTest { fewest_examples: Size }
 
 fn is_enough(rules: Rules, examples: [Pair], tests: [Pair]) -> Bool {
+  claim result == every test in tests { fairness.is_fair(rules, examples, test) }
+
   // The search is slowest when the examples show too little, which is quick to see.
   if tests.any(test => fairness.unshown_part(rules, examples, test) is not none) { return false }
 
@@ -60,12 +81,23 @@ fn is_enough(rules: Rules, examples: [Pair], tests: [Pair]) -> Bool {
 }
 
 fn isolated_count(examples: [Pair]) -> Int {
+  claim result == examples.count(example => not has_contrast(examples, example))
+
   contrast.isolated_count(examples.map(example => example.sentence))
 }
 
 // An example that logic could do without is still kept if it's the only contrast for another. The
 // early examples are the plainest, so this tries the latest first.
 fn find_spare(rules: Rules, examples: [Pair], tests: [Pair]) -> Int? {
+  claim if result is none {
+    every at in 0..examples.size { is_needed(rules, examples, tests, at) }
+  }
+
+  claim if result is some(at) {
+    0 <= at < examples.size
+      and every test in tests { fairness.is_fair(rules, examples.without(at), test) }
+  }
+
   for at in reverse 0..examples.size {
     fewer = examples[..at] + examples[at + 1..]
     if isolated_count(fewer) <= isolated_count(examples) and is_enough(rules, fewer, tests) {
@@ -79,10 +111,18 @@ fn find_spare(rules: Rules, examples: [Pair], tests: [Pair]) -> Int? {
 // A later contrast can do an earlier one's work, so this drops those that no fair test needs.
 fn just_enough(rules: Rules, chosen: Evidence, tests: [Pair]) -> List<Pair> {
   claim every example in result { chosen.examples.has(example) }
+  claim every at in 0..result.size {
+    is_needed(rules, result, tests.filter(test => fairness.is_fair(rules, result, test)), at)
+  }
 
   fair = tests.filter(test => chosen.doubt(rules, test) is none)
   var examples = copy chosen.examples
-  while find_spare(rules, examples, fair) is some(at) { examples.remove(at) }
+  while find_spare(rules, examples, fair) is some(at) {
+    invariant every test in fair { fairness.is_fair(rules, examples, test) }
+
+    examples.remove(at)
+  }
+
   examples
 }
 
@@ -137,6 +177,13 @@ fn pose(seed: u64, tongue: Language, examples: [Pair], candidates: [Pair]) -> Pu
 pub fn make(seed: u64, max_examples: Size? = none) -> Puzzle uses nothing {
   claim if succeeds { result.seed == seed and not result.tests.is_empty() }
   claim if succeeds and max_examples is some(limit) { result.examples.size <= limit }
+
+  // No example is padding.
+  claim if succeeds {
+    every at in 0..result.examples.size {
+      is_needed(result.language.grammar.rules, result.examples, result.tests, at)
+    }
+  }
 
   var rng = random.new(seed)
   tongue = language.invent(edit rng)
