@@ -214,9 +214,23 @@ pub data Question { letter: Text, direction: Direction, answer: Pair }
 // Returns the tests as the sheet and the key list them. They're dealt out in turn, so that each
 // direction gets both short and long ones.
 pub fn Puzzle.questions(self) -> List<Question> {
+  // Each test is asked, and nothing else is.
+  claim every question in result { @tests.has(question.answer) }
+  claim every test in @tests {
+    any question in result { question.answer == test }
+  }
+
   var questions = List<Question>()
-  for direction in Direction.all {
+  for direction in [Direction.into_english, :from_english] {
+    spec before = questions
     for at in Int(direction)..@tests.size by 2 {
+      invariant before.is_prefix_of(questions)
+      invariant every done in 0..min(at, @tests.size) {
+        if done % 2 == Int(direction) {
+          any question in questions { question.answer == @tests[done] }
+        }
+      }
+
       letter = "{Char(u8('A' + questions.size))}"
       questions.push(Question { letter, direction, answer: @tests[at] })
     }
