@@ -9,6 +9,24 @@ test "each difference is one change, and so is a swap of subject and object" {
   expect changes(base, Sentence { subject: cat, verb: :sing }) == 2
 }
 
+// The claim that no example is padding takes its idea of a close contrast from `changes`.
+test "any one word, number or tense counts as one change, in the subject or the object" {
+  base = Sentence { subject: cat, verb: :see, object: dog }
+  changed = each(
+    Sentence { ..base, subject: cats },
+    Sentence { ..base, subject: Phrase { noun: :owl } },
+    Sentence { ..base, subject: Phrase { ..cat, adjective: :big } },
+    Sentence { ..base, object: dogs },
+    Sentence { ..base, object: Phrase { noun: :owl } },
+    Sentence { ..base, object: Phrase { ..dog, adjective: :big } },
+    Sentence { ..base, verb: :hear },
+    Sentence { subject: cat, verb: :sing },
+  )
+
+  expect changes(base, changed) == 1
+  expect changes(base, Sentence { ..changed, tense: :future }) == 2
+}
+
 test "the count is the same both ways" (a: Sentence, b: Sentence) {
   expect changes(a, b) == changes(b, a)
 }

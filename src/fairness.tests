@@ -31,6 +31,24 @@ test "a test whose parts are all shown is still withheld while grammars dispute 
   expect evidence.doubt(plain_rules, sees(dog, cats)) is none
 }
 
+test "a test is withheld for its second reading, though every grammar agrees on its words" {
+  var punning = sample_grammar()
+  punning.lexicon[:noun(:dog)] = "miroki"
+  pairs = [
+    sings(cat),
+    sings(dogs),
+    sees(cats, dog),
+    sees(dog, cat),
+    sees(cat, dogs),
+    sings(cats),
+  ].map(each => Pair {
+    ..each,
+    words: punning.translate(each.sentence) else panic("it has every part"),
+  })
+
+  expect Evidence(pairs[..5]).doubt(plain_rules, pairs[5]) == :disputed(:reads(sings(dog).sentence))
+}
+
 test "adding examples one by one leaves the same rivals as starting with all of them" {
   examples: List<Pair> = [sings(cat), sings(dogs), sees(cats, dog)]
   var evidence = Evidence([examples[0]])

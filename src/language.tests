@@ -13,6 +13,19 @@ test "a language says each of its sentences in a different way, and politely" (s
   }
 }
 
+test "a language has its ten words, and no stem hides another part" (seed: u64) {
+  language = from_seed(seed)
+  words = language.vocabulary
+  expect Set.of(words.nouns).size == 4 and Set.of(words.adjectives).size == 2
+  expect Set.of(words.verbs).size == 4 and words.verbs.count(verb => verb.takes_object) == 2
+
+  lexicon = language.grammar.lexicon
+  for stem, letters in lexicon {
+    if stem is :ending(_) { continue }
+    expect lexicon.all((part, other) => part == stem or not letters.contains(other))
+  }
+}
+
 test "seeds give different languages, with every order and case, and never two agreements" {
   languages = List.filled_by(60, seed => from_seed(u64(seed)))
   rules = languages.map(language => language.grammar.rules)

@@ -54,6 +54,7 @@ test "with fewer examples, the tests that they don't settle are withheld" {
 
   // Choosing again can, by luck, settle every test with one example fewer.
   if fewer > 1 { expect puzzle.tests.size < 6 }
+  expect puzzle.tests[0] == make(seed).tests[0]  // The shortest is the last to be given up.
   expect_sound(puzzle)
 }
 

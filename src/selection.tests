@@ -7,6 +7,7 @@ test "the tests use the whole language, and the examples are contrasts that sett
   pool = candidates(edit rng, tongue)
   tests = choose_tests(edit rng, tongue.grammar, pool)
   expect Set.of(tests).size == 6
+  expect tests.map(test => rules.shapes(test.sentence).flat_map(shape => shape).size).is_sorted()
   expect Set.of(fairness.parts_of(rules, tests)) == Set.of(tongue.grammar.lexicon.keys())
 
   evidence = choose_examples(edit rng, rules, pool.filter(pair => not tests.has(pair)), tests)
