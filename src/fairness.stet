@@ -86,8 +86,6 @@ pub spec fn is_true_of(doubt: Doubt, rules: Rules, examples: [Pair], answer: Pai
 proof fn stem_is_shown_by_any_rules(rules: Rules, others: Rules, pairs: [Pair], stem: Part) {
   require stem is not :ending(_), is_shown(rules, pairs, stem)
   claim is_shown(others, pairs, stem)
-
-  prove any pair in pairs { is_stem_of(stem, pair.sentence) }
 }
 
 // The dissent of a grammar that was inferred from the examples makes a test unfair.

@@ -132,8 +132,10 @@ proof fn test_is_unlike_example(truth: Grammar, examples: [Pair], test: Pair, ex
   require grammar.says(truth, test.sentence, test.words), fairness.has_one_reading(examples, test)
   claim test.sentence != example.sentence and test.words != example.words
 
+  // If the words were the same, the example's English would be a second reading of the test.
   prove solver.reads_as(truth, examples, example.words, example.sentence)
 
+  // If the English were the same, the words would be too.
   if test.sentence == example.sentence {
     grammar.says_one_thing(truth, test.sentence, test.words, example.words)
   }

@@ -150,9 +150,7 @@ pub fn Vocabulary.sentences(self) -> List<Sentence> {
       }
     }
 
-    spec before = sentences
     for verbs_done, verb in @verbs {
-      invariant before.is_prefix_of(sentences)
       invariant every sentence: Sentence {
         if is_well_formed(sentence)
             and @has_words_of(sentence)
