@@ -38,11 +38,22 @@ fn printed_seed(svg: Str) -> Text {
 
 test "the seed that's printed on each page makes the same pages again" with scenarios {
   with_tool(() => {
-    pages = saved_pages("{each("", "0", "18446744073709551615")} -o first")
+    given = each("", "0", "18446744073709551615")
+    pages = saved_pages("{given} -o first")
     expect pages.size == 2
     seed = printed_seed(pages[0])
-    expect printed_seed(pages[1]) == seed
+    expect printed_seed(pages[1]) == seed and (given == "" or given == seed)
     expect saved_pages("{seed} -o again") == pages
+  })
+}
+
+// The pages don't print the limit, so this is how to get one from them.
+test "a shorter puzzle is made again by its seed and its number of examples" with scenarios {
+  with_tool(() => {
+    pages = saved_pages("0 --max-examples 6 -o first")
+    count = drawings.under_heading(pages[0], "Examples").size / 3
+    expect count < 6 and pages[1].contains("Withheld from the sheet")
+    expect saved_pages("{printed_seed(pages[0])} --max-examples {count} -o again") == pages
   })
 }
 
