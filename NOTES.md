@@ -4,21 +4,23 @@
 - **Does a rival grammar know where the words split?** The spec doesn't say. A solver doesn't, so
   here a grammar is a choice of rules *and* a spelling for each stem and ending, and every way of
   cutting up the examples' words counts as a rival.
-- **May a rival read a test with a word that no example shows?** Here it may not. Otherwise any word
-  could also mean something unseen, and no test into English could ever be posed.
+- **May a rival read a test with a stem or an ending that no example shows?** Here it may not.
+  Otherwise any word could also mean something unseen, and no test into English could ever be posed.
 - **How much is "just enough" for a beginner?** Logic alone can settle an ending from one sighting.
   Here an ending that an answer needs also has to be seen on two different stems.
 
 ## Rules that must always hold
 1. No test has two defensible answers: every grammar in the repertoire that fits the examples
-   translates it as the key does. Any other test is withheld.
-2. Every word and ending that I need for an answer appears in the examples.
+   translates it as the key does. Any other test is withheld. A test that keeps this rule and the
+   next is never withheld, and the key's reason for withholding one is true.
+2. Every word and ending that I need for an answer appears in the examples, each ending on two stems.
 3. Every sentence, on the sheet and in the key, follows the same grammar exactly.
 4. No example is padding: without any one of them, some test would have to be withheld, or
    another example would have nothing close to be compared with.
 5. The sheet doesn't give an answer away: no test is one of the examples.
-6. The key's labeled parts join up into exactly the words on the sheet.
-7. The same seed and options give me the same puzzle again.
+6. The key's labeled parts join up into exactly the words on the sheet, and its labels, rules and
+   dictionary are true of the language.
+7. The same seed and options give me the same puzzle again, and both pages print that seed.
 
 ## Other rules
 - A language has four nouns, two verbs with an object, two without, and two adjectives. The six tests

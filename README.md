@@ -20,6 +20,9 @@ Without `-o` it saves in the working folder. Open the files in a browser to prin
 is 1 if `--max-examples` leaves no fair test, 2 for a wrong command line, and 3 if a page can't be
 saved.
 
+To make a puzzle again, give the seed that's on its pages. For a shorter one, also give its number of
+examples as `--max-examples`.
+
 ## How a puzzle is made
 
 The repertoire has 3,024 sets of rules:
@@ -41,17 +44,34 @@ examples that turn out to be spare.
 ## What's proved, and what's only tested
 
 Proved, for every puzzle that's made:
-- Every grammar in the repertoire that fits the examples puts each test's English into the same
-  words, which are that test's answer. The search overlooks no such grammar.
-- Every stem and ending in a test appears in the examples.
-- The tests follow the same grammar as the examples. That the examples follow it is checked on every
-  run.
+- **A test has one answer, in both directions.** Every grammar in the repertoire that fits the
+  examples puts its English into the key's words, and none reads those words as another sentence.
+  Readings with a stem or an ending that no example shows aren't counted.
+- **Every stem and ending in a test is in the examples,** and each ending is on two different stems.
+- **No test is an example,** in either language.
+- **Every sentence follows the language's grammar:** the examples, the tests and the withheld tests.
+- **A test is withheld only if it fails one of the first two points, and the reason is true.** Either
+  the part that's named isn't shown enough, or there's a grammar that fits the examples and differs as
+  stated. It says other words, has another reading, or needs an ending that the examples don't show.
+- **No example is padding.** Without any one of them, a posed test would have to be withheld, or
+  another example would lose its only close contrast.
+- There's at least one test, and no more examples than `--max-examples` allows. The list of questions
+  that both pages draw from has each posed test, and nothing else.
+
+The proofs stop at the puzzle's data, where a meaning is a subject, a verb, a tense and perhaps an
+object. They take the rules, and the count of changes between two sentences, as the code has them.
+They don't say that a run finishes without a panic.
+
+The compiler checks that making and drawing a puzzle read no clock, file or outside random number.
 
 Only tested:
-- No grammar that fits reads a test's words as a second English sentence. The program checks this for
-  each test, but that check isn't proved.
-- Each rule means what the table above says. The proofs take the rules as the code applies them.
-- A seed makes a puzzle at all, with no test withheld unless you limit the examples.
-- No example is spare or is also a test, each has a close contrast, and each ending is seen on two
-  stems.
-- The English is right, the pages show the puzzle's sentences, and a seed always gives the same pages.
+- Each rule means what the table above and the key say. All 3,024 sets of rules are compared with a
+  model that translates from the key's wording alone.
+- A close contrast is what NOTES.md says, and each example has one.
+- A seed makes a puzzle at all, with six tests, and none withheld unless you limit the examples. The
+  examples chosen under a limit may settle fewer tests than others would.
+- The English has the right form of every noun and verb, and no two meanings share a sentence.
+- The pages are right. The tests read back the sheet's sentences, and the key's tiles, labels, rules,
+  dictionary and reasons for withholding. How the pages look isn't tested, beyond a few margins.
+- The seed that's printed on the pages makes the same pages again.
+- A language's vocabulary and spelling keep to the rules in NOTES.md.
