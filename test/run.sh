@@ -27,3 +27,12 @@ test ! -e refused
 limit=$(sed -n 's/.*--max-examples \([0-9]*\) or more$/\1/p' err)
 "$PROGRAM" 86 --max-examples "$limit" -o short > /dev/null 2>&1
 grep -q 'Withheld from the sheet' "short/puzzle-86-max$limit-key.svg"
+
+# Both pages are saved even if nobody reads their names, as in `decode 12 | true`.
+python3 -c '
+import os, subprocess, sys
+reader, writer = os.pipe()
+os.close(reader)
+subprocess.run(sys.argv[1:], stdout=writer)' "$PROGRAM" 12 -o unread
+test -s unread/puzzle-12.svg
+test -s unread/puzzle-12-key.svg
