@@ -26,6 +26,9 @@ fn save(folder: Path, name: Str, svg: Str) {
 }
 
 fn run(options: Options) {
+  // A print to a closed pipe ends the program, so all the saving comes first.
+  claim before io.save(_, _) { Console.print never called }
+
   seed = options.seed else u64(Random.below(random_seed_limit))
   made = puzzle.make(seed, options.max_examples)
 
