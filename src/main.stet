@@ -19,12 +19,6 @@ Options is cli.Cli {
   seed as "SEED", out as "-o --out FOLDER", max_examples as "--max-examples N"
 }
 
-fn save(folder: Path, name: Str, svg: Str) {
-  path: Path = "{folder}/{name}.svg"
-  io.save(path, svg)
-  Console.print("{path}")
-}
-
 fn run(options: Options) {
   // A print to a closed pipe ends the program, so all the saving comes first.
   claim before io.save(_, _) { Console.print never called }
@@ -40,9 +34,14 @@ fn run(options: Options) {
   }
 
   folder: Path = options.out?.path() else "."
+  sheet_path: Path = "{folder}/{name}.svg"
+  key_path: Path = "{folder}/{name}-key.svg"
   io.make_folders(folder)
-  save(folder, name, sheet.draw(made))
-  save(folder, "{name}-key", key.draw(made))
+  io.save(sheet_path, sheet.draw(made))
+  io.save(key_path, key.draw(made))
+
+  Console.print("{sheet_path}")
+  Console.print("{key_path}")
   if not made.withheld.is_empty() {
     Log.line("decode: withheld {made.withheld.size} of the tests, which the examples don't settle")
   }
