@@ -139,3 +139,10 @@ test "the key says why each withheld test was withheld" {
     summary.describe_doubt(made.language.grammar, each.doubt),
   ])
 }
+
+test "a key with eleven examples is still one A4 page" {
+  made = puzzle.make(4372)
+  expect made.examples.size == 11
+  expect drawings.height_of(draw(made)) == 1123
+  expect_true_key(made)
+}
