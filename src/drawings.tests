@@ -11,7 +11,17 @@ fn number(element: Str, name: Str) -> Int {
   attribute(element, name).to_int() else panic("{name} isn't a whole number")
 }
 
+pub fn width_of(svg: Str) -> Int { number(svg, "width") }
+
 pub fn height_of(svg: Str) -> Int { number(svg, "height") }
+
+// Returns the width and the height of the area that the page shows, in the units of its text.
+pub fn view_of(svg: Str) -> (Int, Int) {
+  [0, 0, width, height] = attribute(svg, "viewBox").words().filter_map(word => word.to_int())
+    else panic("the view doesn't start at the corner")
+
+  (width, height)
+}
 
 // Returns the page's pieces of text, in the order that they were drawn.
 pub fn written_on(svg: Str) -> List<Written> {

@@ -88,7 +88,7 @@ fn expect_true_key(made: Puzzle) {
     expect reader.translate(pair.sentence) == pair.words
   }
 
-  expect written_on(svg).all(piece => piece.y < drawings.height_of(svg) - 40)
+  expect written_on(svg).all(piece => piece.y < drawings.view_of(svg).1 - 40)
 }
 
 test "the key's labeled parts, its rules and its dictionary all give the sheet's sentences" (
