@@ -34,4 +34,4 @@
 - Words use only the letters a to z. No stem contains another stem or an ending, and words with a
   piece from a short list of English obscenities and slurs are avoided.
 - A seed is a whole number from 0 to 2^64 - 1. Saving a puzzle again replaces its files.
-- A key with many examples or withheld tests grows longer than A4.
+- A key with many examples or withheld tests is shrunk to fit A4.

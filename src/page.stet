@@ -3,9 +3,9 @@ import markup
 import random
 import ./puzzle { Puzzle }
 
-// A4. A page that has more on it grows longer, and then prints a little smaller.
+// A4. A page that has more on it is shrunk to fit.
 pub const width = 794
-const least_height = 1123
+const page_height = 1123
 const margin = 48
 pub const left = margin
 pub const right = width - margin
@@ -70,7 +70,7 @@ pub fn Page.shade(edit self, height: Int) {
 }
 
 // Returns how much of an A4 page is still free.
-pub fn Page.room(self) -> Int { least_height - margin - @y }
+pub fn Page.room(self) -> Int { page_height - margin - @y }
 
 // Draws an example's number or a test's letter, centered on the height `y`.
 pub fn Page.marker(edit self, y: Int, name: Str) {
@@ -132,13 +132,14 @@ pub fn Page.new(shown: Puzzle, title: Str) -> Page {
 }
 
 pub fn Page.svg(self) -> Text {
-  height = max(least_height, @y + margin)
+  view_height = max(page_height, @y + margin)
+  view_width = (view_height * width).ceil_div(page_height)
   var body: Html = ""
   for element in @elements { body.add("{element}\n") }
   document: Html = """
-    <svg xmlns="http://www.w3.org/2000/svg" width="{width}" height="{height}" viewBox="0 0 {width} {height}">
+    <svg xmlns="http://www.w3.org/2000/svg" width="{width}" height="{page_height}" viewBox="0 0 {view_width} {view_height}">
     <title>{@title}</title>
-    <rect width="{width}" height="{height}" fill="#ffffff"/>
+    <rect width="{view_width}" height="{view_height}" fill="#ffffff"/>
     {body}</svg>
 
     """

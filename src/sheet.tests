@@ -1,4 +1,4 @@
-import ./drawings { after_marker, height_of, under_heading, written_on }
+import ./drawings { after_marker, height_of, under_heading, view_of, written_on }
 
 fn words_under(svg: Str, heading: Str) -> List<Text> {
   under_heading(svg, heading).map(piece => piece.words)
@@ -7,7 +7,7 @@ fn words_under(svg: Str, heading: Str) -> List<Text> {
 test "the sheet shows both sides of each example, and one side of each test" (seed: u64) {
   made = puzzle.make(seed)
   svg = draw(made)
-  expect height_of(svg) == 1123
+  expect height_of(svg) == 1123 and view_of(svg) == (794, 1123)
   for at, example in made.examples {
     expect after_marker(svg, "{at + 1}")[..2]
       == [example.words.join(" "), example.sentence.english()]
