@@ -43,6 +43,12 @@ pub fn after_marker(svg: Str, marker: Str) -> List<Text> {
 
 const heading_size = 19
 
+// Returns the page's title, and what's written beside it.
+pub fn top_of(svg: Str) -> List<Text> {
+  pieces = written_on(svg)
+  pieces.filter(piece => piece.y <= pieces[0].y).map(piece => piece.words)
+}
+
 // Returns the pieces of text between this heading and the next one.
 pub fn under_heading(svg: Str, heading: Str) -> List<Written> {
   pieces = written_on(svg)

@@ -146,3 +146,9 @@ test "a key with eleven examples is still one A4 page" {
   expect drawings.height_of(draw(made)) == 1123
   expect_true_key(made)
 }
+
+test "the key to a shorter puzzle can be told from the key to the full one" {
+  (full, shorter) = (draw(puzzle.make(12)), draw(puzzle.make(12, 6)))
+  expect read_row(full, "C") != read_row(shorter, "C")
+  expect drawings.top_of(full) != drawings.top_of(shorter)
+}
