@@ -1,4 +1,6 @@
-import ./drawings { height_of, view_of, width_of, written_on }
+import ./drawings { height_of, top_of, view_of, width_of, written_on }
+import ./key
+import ./sheet
 
 test "a page is A4 however much is on it, and shows all of it with a margin" (lines: u8) {
   var page = Page(puzzle.make(0), "Test")
@@ -14,4 +16,20 @@ test "a page is A4 however much is on it, and shows all of it with a margin" (li
   // It shrinks no more than it has to.
   expect view_height == max(1123, page.y + margin)
   expect (view_width * 1123 - view_height * 794).abs() < 1123
+}
+
+// These limits run from refusing most seeds to changing few of them.
+type Limit = Int where 4 <= it <= 9
+
+test "the numbers at the top of either page make that same puzzle again" (seed: u64, limit: Limit) {
+  made = puzzle.make(seed, limit) catch puzzle.NoFairTest(failure) {
+    puzzle.make(seed, failure.fewest_examples)
+  }
+
+  numbers = [sheet.draw(made), key.draw(made)].map(
+    svg => top_of(svg).join(" ").words().filter_map(word => word.to_u64())
+  )
+
+  expect numbers[0] == numbers[1]
+  expect puzzle.make(numbers[0][0], numbers[0].get(1).map(count => Size(count))) == made
 }
