@@ -21,6 +21,7 @@
 6. The key's labeled parts join up into exactly the words on the sheet, and its labels, rules and
    dictionary are true of the language.
 7. The same seed and options give me the same puzzle again, and both pages print that seed.
+   A shortened puzzle's pages say so, with its number of examples, so no two puzzles are headed alike.
 
 ## Other rules
 - A language has four nouns, two verbs with an object, two without, and two adjectives. The six tests

@@ -20,8 +20,8 @@ Without `-o` it saves in the working folder. Open the files in a browser to prin
 is 1 if `--max-examples` leaves no fair test, 2 for a wrong command line, and 3 if a page can't be
 saved.
 
-To make a puzzle again, give the seed that's on its pages. For a shorter one, also give its number of
-examples as `--max-examples`.
+To make a puzzle again, give the seed that's on its pages. If they also say "Shortened to 5
+examples", add `--max-examples 5`.
 
 ## How a puzzle is made
 
@@ -73,5 +73,5 @@ Only tested:
 - The English has the right form of every noun and verb, and no two meanings share a sentence.
 - The pages are right. The tests read back the sheet's sentences, and the key's tiles, labels, rules,
   dictionary and reasons for withholding. How the pages look isn't tested, beyond a few margins.
-- The seed that's printed on the pages makes the same pages again.
+- What's printed at the top of either page makes the same puzzle again.
 - A language's vocabulary and spelling keep to the rules in NOTES.md.

@@ -47,12 +47,12 @@ test "the seed that's printed on each page makes the same pages again" with scen
   })
 }
 
-// The pages don't print the limit, so this is how to get one from them.
 test "a shorter puzzle is made again by its seed and its number of examples" with scenarios {
   with_tool(() => {
     pages = saved_pages("0 --max-examples 6 -o first")
     count = drawings.under_heading(pages[0], "Examples").size / 3
     expect count < 6 and pages[1].contains("Withheld from the sheet")
+    expect pages.all(svg => drawings.top_of(svg).has("Shortened to {count} examples"))
     expect saved_pages("{printed_seed(pages[0])} --max-examples {count} -o again") == pages
   })
 }

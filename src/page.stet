@@ -29,7 +29,7 @@ pub table Font | family: Str | size: Int | weight: Str | color: Str {
 
 pub type Anchor = start | middle | end
 
-// Each puzzle has its own colors, so that a sheet is easy to match with its key.
+// The seed chooses the colors, so that a sheet is easy to match with its key.
 table Theme | strong: Str | bright: Str | pale: Str {
   brick     | "#a63d2f"   | "#e8a33d"   | "#fbf1e8"
   sea       | "#1d6a7a"   | "#f0a070"   | "#eaf5f6"
@@ -127,6 +127,10 @@ pub fn Page.new(shown: Puzzle, title: Str) -> Page {
   page.y += 6
   page.line(:title, title)
   page.text(:note, right, page.y, "Seed {shown.seed}", :end)
+  if shown.is_shortened {
+    page.text(:note, right, page.y - 16, "Shortened to {shown.examples.size} examples", :end)
+  }
+
   page.y += 8
   page
 }

@@ -11,6 +11,7 @@ pub data Withheld { test: Pair, doubt: Doubt }
 
 pub type Puzzle {
   pub readonly seed: u64,
+  pub readonly is_shortened: Bool,  // The seed's full puzzle has more examples than were allowed.
   pub readonly language: Language,
   pub readonly examples: List<Pair>,
   pub readonly tests: List<Pair>,
@@ -142,7 +143,13 @@ proof fn test_is_unlike_example(truth: Grammar, examples: [Pair], test: Pair, ex
 }
 
 // This is the only way to make a Puzzle. It decides for itself which tests are fair.
-fn pose(seed: u64, tongue: Language, examples: [Pair], candidates: [Pair]) -> Puzzle {
+fn pose(
+  seed: u64,
+  tongue: Language,
+  examples: [Pair],
+  candidates: [Pair],
+  is_shortened: Bool = false,
+) -> Puzzle {
   proved require solver.is_grammatical(tongue.grammar, examples)
   proved require solver.is_grammatical(tongue.grammar, candidates)
   proved require every test in candidates { not examples.has(test) }
@@ -172,7 +179,7 @@ fn pose(seed: u64, tongue: Language, examples: [Pair], candidates: [Pair]) -> Pu
     test_is_unlike_example(tongue.grammar, examples, test, example)
   }
 
-  Puzzle { seed, language: tongue, examples, tests, withheld }
+  Puzzle { seed, is_shortened, language: tongue, examples, tests, withheld }
 }
 
 // This and the drawing use no ports, so nothing but the seed and the limit can affect the pages.
@@ -198,7 +205,8 @@ pub fn make(seed: u64, max_examples: Size? = none) -> Puzzle uses nothing {
   var sizes = List<Size>()
   for count in reverse 1..tests.size + 1 {
     chosen = selection.choose_examples(edit rng, rules, pool, tests[..count])
-    puzzle = pose(seed, tongue, just_enough(rules, chosen, tests[..count]), tests)
+    examples = just_enough(rules, chosen, tests[..count])
+    puzzle = pose(seed, tongue, examples, tests, is_shortened: count < tests.size)
     if puzzle.tests.is_empty() { continue }
 
     is_too_long = max_examples is some(limit) and puzzle.examples.size > limit
