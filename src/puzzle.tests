@@ -89,3 +89,7 @@ test "a test is withheld if two grammars that fit would order its endings differ
   expect puzzle.withheld.map(each => each.test) == [pairs[5]]
   expect puzzle.withheld[0].doubt is :disputed(_)
 }
+
+test "allowing one more example doesn't cost a test" {
+  expect make(143, 7).tests.size >= make(143, 6).tests.size
+}
