@@ -68,6 +68,12 @@ spec fn is_needed(rules: Rules, examples: [Pair], tests: [Pair], at: Int) -> Boo
   }
 }
 
+spec fn has_no_padding(puzzle: Puzzle) -> Bool {
+  every at in 0..puzzle.examples.size {
+    is_needed(puzzle.language.grammar.rules, puzzle.examples, puzzle.tests, at)
+  }
+}
+
 // So few examples were allowed that every test had to be withheld.
 pub data NoFairTest { fewest_examples: Size }
 
@@ -182,17 +188,29 @@ fn pose(
   Puzzle { seed, is_shortened, language: tongue, examples, tests, withheld }
 }
 
+fn Puzzle.is_within(self, max_examples: Size?) -> Bool {
+  max_examples is not some(limit) or @examples.size <= limit
+}
+
+// Returns the position of the draft to hand out, or none if they all have too many examples.
+fn find_best(drafts: [Puzzle], max_examples: Size?) -> Int? {
+  claim if result is some(at) { 0 <= at < drafts.size and drafts[at].is_within(max_examples) }
+
+  // No draft that's within the limit poses more tests, so raising the limit can't cost one.
+  claim every draft in drafts {
+    if draft.is_within(max_examples) {
+      result is some(at) and draft.tests.size <= drafts[at].tests.size
+    }
+  }
+
+  drafts.find_where(draft => draft.is_within(max_examples))
+}
+
 // This and the drawing use no ports, so nothing but the seed and the limit can affect the pages.
 pub fn make(seed: u64, max_examples: Size? = none) -> Puzzle uses nothing {
   claim if succeeds { result.seed == seed and not result.tests.is_empty() }
   claim if succeeds and max_examples is some(limit) { result.examples.size <= limit }
-
-  // No example is padding.
-  claim if succeeds {
-    every at in 0..result.examples.size {
-      is_needed(result.language.grammar.rules, result.examples, result.tests, at)
-    }
-  }
+  claim if succeeds { has_no_padding(result) }
 
   var rng = random.new(seed)
   tongue = language.invent(edit rng)
@@ -201,19 +219,24 @@ pub fn make(seed: u64, max_examples: Size? = none) -> Puzzle uses nothing {
   tests = selection.choose_tests(edit rng, tongue.grammar, pool)
   pool.retain(pair => not tests.has(pair))
 
-  // While there are too many examples, give up on teaching the longest test.
-  var sizes = List<Size>()
+  // The first draft is the full puzzle, and each of the others gives up on teaching one more test.
+  var drafts = List<Puzzle>()
   for count in reverse 1..tests.size + 1 {
+    invariant every draft in drafts {
+      draft.seed == seed and not draft.tests.is_empty() and has_no_padding(draft)
+    }
+
     chosen = selection.choose_examples(edit rng, rules, pool, tests[..count])
     examples = just_enough(rules, chosen, tests[..count])
-    puzzle = pose(seed, tongue, examples, tests, is_shortened: count < tests.size)
-    if puzzle.tests.is_empty() { continue }
-
-    is_too_long = max_examples is some(limit) and puzzle.examples.size > limit
-    if not is_too_long { return puzzle }
-    sizes.push(puzzle.examples.size)
+    draft = pose(seed, tongue, examples, tests, is_shortened: count < tests.size)
+    if draft.tests.is_empty() { continue }
+    if not draft.is_shortened and draft.is_within(max_examples) { return draft }
+    drafts.push(draft)
   }
 
+  if find_best(drafts, max_examples) is some(at) { return drafts[at] }
+
+  sizes = drafts.map(draft => draft.examples.size)
   fail NoFairTest { fewest_examples: sizes.min() else panic("enough contrasts settle some test") }
 }
 
