@@ -30,7 +30,8 @@
 - A close contrast differs in at most two things: a word, a number, a tense, or who acts on whom.
 - Tests are dealt out from the shortest, in turn into English and out of it. Each has to be settled
   in both directions, whichever is asked.
-- Under `--max-examples`, the longest tests are given up first, and the file names end in `-maxN`.
+- Under `--max-examples`, the longest tests are given up first, one at a time. Of the drafts that this
+  makes, the one within the limit that poses the most tests is used. The file names end in `-maxN`.
   The examples are chosen greedily, so a shorter puzzle may exist when the command finds none.
 - Words use only the letters a to z. No stem contains another stem or an ending, and words with a
   piece from a short list of English obscenities and slurs are avoided.

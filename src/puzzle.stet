@@ -203,7 +203,8 @@ fn find_best(drafts: [Puzzle], max_examples: Size?) -> Int? {
     }
   }
 
-  drafts.find_where(draft => draft.is_within(max_examples))
+  best = try drafts.find_max_by(draft => (draft.is_within(max_examples), draft.tests.size))
+  if drafts[best].is_within(max_examples) { best } else { none }
 }
 
 // This and the drawing use no ports, so nothing but the seed and the limit can affect the pages.
