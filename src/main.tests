@@ -1,6 +1,7 @@
 // These tests run the real main on a simulated machine.
 import server/scenarios { CommandResult, read_file, run_command }
 import ./drawings
+import ./solver
 
 fn with_tool(scene: fn()) {
   scenarios.run(main, autostart: false, files: [("taken", "")], scene)
@@ -63,6 +64,16 @@ test "withheld tests are reported" with scenarios {
       stdout: "./puzzle-1-max5.svg\n./puzzle-1-max5-key.svg\n",
       stderr: "decode: withheld 5 of the tests, which the examples don't settle\n",
     }
+  })
+}
+
+test "a test that's only withheld for a beginner's sake isn't called unsettled" with scenarios {
+  made = puzzle.make(6, 6)
+  rivals = solver.fitting_grammars(made.examples)
+  expect made.withheld.any(each => solver.first_dissent(rivals, each.test) is none)
+  with_tool(() => {
+    expect run_command("6 --max-examples 6").stderr
+      == "decode: withheld {made.withheld.size} of the tests; the key says why\n"
   })
 }
 
