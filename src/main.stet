@@ -12,7 +12,7 @@ const random_seed_limit = 1_000_000_000_000
 data Options {
   seed: u64?,           // which puzzle to make (a new one if left out)
   out: cli.File?,       // the folder to save in (this one if left out)
-  max_examples: Size?,  // give at most N examples, and withhold the tests that they don't settle
+  max_examples: Size?,  // give at most N examples, and withhold the tests that would need more
 }
 
 Options is cli.Cli {
@@ -43,7 +43,7 @@ fn run(options: Options) {
   Console.print("{sheet_path}")
   Console.print("{key_path}")
   if not made.withheld.is_empty() {
-    Log.line("decode: withheld {made.withheld.size} of the tests, which the examples don't settle")
+    Log.line("decode: withheld {made.withheld.size} of the tests; the key says why")
   }
 }
 

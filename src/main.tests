@@ -62,7 +62,7 @@ test "withheld tests are reported" with scenarios {
   with_tool(() => {
     expect run_command("1 --max-examples 5") == CommandResult {
       stdout: "./puzzle-1-max5.svg\n./puzzle-1-max5-key.svg\n",
-      stderr: "decode: withheld 5 of the tests, which the examples don't settle\n",
+      stderr: "decode: withheld 5 of the tests; the key says why\n",
     }
   })
 }
