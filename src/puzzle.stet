@@ -254,11 +254,15 @@ pub fn Puzzle.questions(self) -> List<Question> {
     any question in result { question.answer == test }
   }
 
+  // None is asked twice, since asking it both ways would give its answer away.
+  claim result.size == @tests.size
+
   var questions = List<Question>()
   for direction in [Direction.into_english, :from_english] {
     spec before = questions
     for at in Int(direction)..@tests.size by 2 {
       invariant before.is_prefix_of(questions)
+      invariant questions.size == before.size + at / 2
       invariant every done in 0..min(at, @tests.size) {
         if done % 2 == Int(direction) {
           any question in questions { question.answer == @tests[done] }
