@@ -8,6 +8,11 @@
   Otherwise any word could also mean something unseen, and no test into English could ever be posed.
 - **How much is "just enough" for a beginner?** Logic alone can settle an ending from one sighting.
   Here an ending that an answer needs also has to be seen on two different stems.
+- **Should the list of rude pieces grow, though that changes some seeds' puzzles?** It lacks "shit",
+  "slut" and "vulva", which seeds 1750, 1007 and 7 spell inside words. It's left as it is, since a
+  club that kept only such a seed would get another language from it.
+- **May a test be answerable by copying whole words from the examples?** Here it may, though examples
+  that allow it are chosen last. About one puzzle in nine has such a test, as seed 20 does.
 
 ## Rules that must always hold
 1. No test has two defensible answers: every grammar in the repertoire that fits the examples
@@ -28,6 +33,7 @@
   use all of them, and all of its endings.
 - A language has agreement on adjectives or on verbs, but never both. A rival grammar may have both.
 - A close contrast differs in at most two things: a word, a number, a tense, or who acts on whom.
+  Changing to a verb with an object is one thing, and that includes the object's noun.
 - Tests are dealt out from the shortest, in turn into English and out of it. Each has to be settled
   in both directions, whichever is asked.
 - Under `--max-examples`, the longest tests are given up first, one at a time. Of the drafts that this
@@ -35,5 +41,6 @@
   The examples are chosen greedily, so a shorter puzzle may exist when the command finds none.
 - Words use only the letters a to z. No stem contains another stem or an ending, and words with a
   piece from a short list of English obscenities and slurs are avoided.
+- No stem is one of the English words that puzzles use, such as "dog".
 - A seed is a whole number from 0 to 2^64 - 1. Saving a puzzle again replaces its files.
 - A key with many examples or withheld tests is shrunk to fit A4.

@@ -16,9 +16,9 @@ that explains the grammar and splits each word into labeled parts. Seed 12 begin
     tmp/decode -o out                       # a new puzzle, whose seed is printed on its pages
     tmp/decode 12 -o out --max-examples 6   # a shorter one, whose key says what was withheld and why
 
-Without `-o` it saves in the working folder. Open the files in a browser to print them. The exit code
-is 1 if `--max-examples` leaves no fair test, 2 for a wrong command line, and 3 if a page can't be
-saved.
+Without `-o` it saves in the working folder. Open the files in a browser to print them, on A4 or
+scaled to fit. The exit code is 1 if `--max-examples` leaves no fair test, 2 for a wrong command line,
+and 3 if a page can't be saved. The files' names are printed once both are saved.
 
 To make a puzzle again, give the seed that's on its pages. If they also say "Shortened to 5
 examples", add `--max-examples 5`.
@@ -56,7 +56,10 @@ Proved, for every puzzle that's made:
 - **No example is padding.** Without any one of them, a posed test would have to be withheld, or
   another example would lose its only close contrast.
 - There's at least one test, and no more examples than `--max-examples` allows. The list of questions
-  that both pages draw from has each posed test, and nothing else.
+  that both pages draw from has each posed test and nothing else, and is as long as the list of tests.
+- The function that chooses among a shortened puzzle's drafts picks one with the most tests, of those
+  within the limit. That it's given every draft, and that its choice is used, is only tested.
+- No file's name is printed before a save, so a closed pipe can't leave a sheet without its key.
 
 The proofs stop at the puzzle's data, where a meaning is a subject, a verb, a tense and perhaps an
 object. They take the rules, and the count of changes between two sentences, as the code has them.
@@ -68,10 +71,10 @@ Only tested:
 - Each rule means what the table above and the key say. All 3,024 sets of rules are compared with a
   model that translates from the key's wording alone.
 - A close contrast is what NOTES.md says, and each example has one.
-- A seed makes a puzzle at all, with six tests, and none withheld unless you limit the examples. The
-  examples chosen under a limit may settle fewer tests than others would.
+- A seed makes a puzzle at all, with six different tests, and none withheld unless you limit the
+  examples. The examples chosen under a limit may settle fewer tests than others would.
 - The English has the right form of every noun and verb, and no two meanings share a sentence.
 - The pages are right. The tests read back the sheet's sentences, and the key's tiles, labels, rules,
-  dictionary and reasons for withholding. How the pages look isn't tested, beyond a few margins.
+  dictionary and reasons for withholding. How they look isn't tested, beyond their size and margins.
 - What's printed at the top of either page makes the same puzzle again.
 - A language's vocabulary and spelling keep to the rules in NOTES.md.
