@@ -150,18 +150,7 @@ pub fn Vocabulary.sentences(self) -> List<Sentence> {
       }
     }
 
-    for verbs_done, verb in @verbs {
-      invariant every sentence: Sentence {
-        if is_well_formed(sentence)
-            and @has_words_of(sentence)
-            and sentence.subject == subject
-            and @verbs[..verbs_done].has(sentence.verb) {
-          sentences.has(sentence)
-        }
-      }
-
-      sentences.append(clauses(subject, verb, phrases))
-    }
+    for verb in @verbs { sentences.append(clauses(subject, verb, phrases)) }
   }
 
   sentences

@@ -54,8 +54,6 @@ pub proof fn reading_is_shared(
 
   shapes = partial.rules.shapes(meaning)
   prove every at in 0..shapes.size { spells(partial.lexicon, shapes[at], words[at]) } by {
-    prove every part in shapes[at] { partial.lexicon.has(part) }
-
     spelling_is_shared(full.lexicon, partial.lexicon, shapes[at], words[at])
   }
 }
