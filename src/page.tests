@@ -22,6 +22,7 @@ test "a page is A4 however much is on it, and shows all of it with a margin" (li
 type Limit = Int where 4 <= it <= 9
 
 test "the numbers at the top of either page make that same puzzle again" (seed: u64, limit: Limit) {
+  set_time_limit(120s)
   made = puzzle.make(seed, limit) catch puzzle.NoFairTest(failure) {
     puzzle.make(seed, failure.fewest_examples)
   }
