@@ -1,18 +1,9 @@
 # Notes
 
 ## Open questions
-- **Does a rival grammar know where the words split?** The spec doesn't say. A solver doesn't, so
-  here a grammar is a choice of rules *and* a spelling for each stem and ending, and every way of
-  cutting up the examples' words counts as a rival.
-- **May a rival read a test with a stem or an ending that no example shows?** Here it may not.
-  Otherwise any word could also mean something unseen, and no test into English could ever be posed.
-- **How much is "just enough" for a beginner?** Logic alone can settle an ending from one sighting.
-  Here an ending that an answer needs also has to be seen on two different stems.
 - **Should the list of rude pieces grow, though that changes some seeds' puzzles?** It lacks "shit",
   "slut" and "vulva", which seeds 1750, 1007 and 7 spell inside words. It's left as it is, since a
   club that kept only such a seed would get another language from it.
-- **May a test be answerable by copying whole words from the examples?** Here it may, though examples
-  that allow it are chosen last. About one puzzle in nine has such a test, as seed 20 does.
 
 ## Rules that must always hold
 1. No test has two defensible answers: every grammar in the repertoire that fits the examples
@@ -29,6 +20,13 @@
    A shortened puzzle's pages say so, with its number of examples, so no two puzzles are headed alike.
 
 ## Other rules
+- A rival grammar doesn't know where the words split. It's a choice of rules *and* a spelling for each
+  stem and ending, so every way of cutting up the examples' words counts as a rival.
+- A rival may not read a test with a stem or an ending that no example shows.
+- An ending that an answer needs has to be seen on two different stems, even if logic could settle it
+  from one.
+- A test may be made of whole words from the examples, since it still asks for their order and roles.
+  Examples that allow this are chosen last.
 - A language has four nouns, two verbs with an object, two without, and two adjectives. The six tests
   use all of them, and all of its endings.
 - A language has agreement on adjectives or on verbs, but never both. A rival grammar may have both.
@@ -43,4 +41,5 @@
   piece from a short list of English obscenities and slurs are avoided.
 - No stem is one of the English words that puzzles use, such as "dog".
 - A seed is a whole number from 0 to 2^64 - 1. Saving a puzzle again replaces its files.
-- A key with many examples or withheld tests is shrunk to fit A4.
+- Pages are A4, with no option for other paper. A key with many examples or withheld tests is shrunk
+  to fit.
