@@ -1,5 +1,6 @@
 import ./drawings { height_of, top_of, view_of, width_of, written_on }
 import ./key
+import ./rudeness { rude_words_on }
 import ./sheet
 
 test "a page is A4 however much is on it, and shows all of it with a margin" (lines: u8) {
@@ -33,4 +34,13 @@ test "the numbers at the top of either page make that same puzzle again" (seed: 
 
   expect numbers[0] == numbers[1]
   expect puzzle.make(numbers[0][0], numbers[0].get(1).map(count => Size(count))) == made
+}
+
+fn expect_polite_pages(made: Puzzle) {
+  expect rude_words_on(sheet.draw(made)) == []
+  expect rude_words_on(key.draw(made)) == []
+}
+
+test "seeds that once spelled a rude word or name have polite pages" {
+  expect_polite_pages(puzzle.make(each(7, 1007, 1750)))
 }
