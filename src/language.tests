@@ -1,3 +1,5 @@
+import ./rudeness { listed_pieces, rude_words_in }
+
 fn from_seed(seed: u64) -> Language {
   var rng = random.new(seed)
   invent(edit rng)
@@ -9,7 +11,7 @@ test "a language says each of its sentences in a different way, and politely" (s
   expect Set.of(said).size == said.size
   for word in Set.of(said.flat_map(words => words)) {
     expect word.bytes.all(letter => letter is 'a'..='z')
-    expect not is_rude(word)
+    expect rude_words_in(word) == []
   }
 }
 
@@ -41,4 +43,16 @@ test is_usable {
   ["mir", "lemir"], ["ki", "da"] => false  // "mir" is inside another stem.
   ["mir", "dog"], ["ik", "ad"]   => false  // "dog" is English.
   ["mira", "balo"], ["pe", "da"] => false  // "mira" and "pe" are rude together.
+}
+
+test "no listed piece is let through, in a stem or where parts are joined" {
+  piece = each(listed_pieces.words().list())
+  expect not is_usable(["q{piece}q"], ["xx"])
+  expect not is_usable(["q{piece[..1]}"], ["{piece[1..]}x"])
+  expect not is_usable(["q{piece[..1]}"], ["{piece[2..]}x", "{piece[1..2]}"])
+}
+
+// Any other piece would give some seeds another language, and a club may have kept only the seed.
+test "only the listed pieces are avoided" {
+  expect rude_pieces.words().all(piece => listed_pieces.words().has(piece))
 }
