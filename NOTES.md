@@ -1,10 +1,5 @@
 # Notes
 
-## Open questions
-- **Should the list of rude pieces grow, though that changes some seeds' puzzles?** It lacks "shit",
-  "slut" and "vulva", which seeds 1750, 1007 and 7 spell inside words. It's left as it is, since a
-  club that kept only such a seed would get another language from it.
-
 ## Rules that must always hold
 1. No test has two defensible answers: every grammar in the repertoire that fits the examples
    translates it as the key does. Any other test is withheld. A test that keeps this rule and the
@@ -18,6 +13,9 @@
    dictionary are true of the language.
 7. The same seed and options give me the same puzzle again, and both pages print that seed.
    A shortened puzzle's pages say so, with its number of examples, so no two puzzles are headed alike.
+8. No word or language name on either page contains a piece from the rude list.
+9. A seed whose language can't spell a piece that's added to that list keeps its sheet, byte for
+   byte, with or without `--max-examples`.
 
 ## Other rules
 - A rival grammar doesn't know where the words split. It's a choice of rules *and* a spelling for each
@@ -37,8 +35,9 @@
 - Under `--max-examples`, the longest tests are given up first, one at a time. Of the drafts that this
   makes, the one within the limit that poses the most tests is used. The file names end in `-maxN`.
   The examples are chosen greedily, so a shorter puzzle may exist when the command finds none.
-- Words use only the letters a to z. No stem contains another stem or an ending, and words with a
-  piece from a short list of English obscenities and slurs are avoided.
+- Words use only the letters a to z. No stem contains another stem or an ending.
+- The rude list is `rude_pieces` in src/language.stet. A language is spelled afresh if its name, or
+  one of its stems followed by up to two of its endings, has one of those pieces.
 - No stem is one of the English words that puzzles use, such as "dog".
 - A seed is a whole number from 0 to 2^64 - 1. Saving a puzzle again replaces its files.
 - Pages are A4, with no option for other paper. A key with many examples or withheld tests is shrunk

@@ -20,6 +20,9 @@ Without `-o` it saves in the working folder. Open the files in a browser to prin
 scaled to fit. The exit code is 1 if `--max-examples` leaves no fair test, 2 for a wrong command line,
 and 3 if a page can't be saved. The files' names are printed once both are saved.
 
+Words and names avoid a fixed list of rude pieces. No list is complete, so a sheet is still worth
+reading before it's handed out.
+
 To make a puzzle again, give the seed that's on its pages. If they also say "Shortened to 5
 examples", add `--max-examples 5`.
 

@@ -23,7 +23,8 @@ const vowel_sets: List<Text> = ["aiu", "aeio", "aeiu", "aeiou", "aeiou"]
 // The sheet may be handed to children. This is a courtesy, and no list could be complete.
 const rude_pieces = """
   anal anus boner bum dago dik dildo dyke fag fak fap fart fuk gay homo jap jew jiz kike kok kum
-  kunt nazi neg nig paki pedo penis pis porn puta rape semen sod tard tit turd vag wank wog wop
+  kunt lesbo milf molest nazi neg nig paki pedo penis perv pimp pis porn pube puta rape semen shit
+  slut smut sod spaz sperm tard tit turd vag vulva wank wog wop
   """
 
 fn pick<T: Copy>(edit rng: Rng, items: [T]) -> T {
