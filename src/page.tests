@@ -44,3 +44,8 @@ fn expect_polite_pages(made: Puzzle) {
 test "seeds that once spelled a rude word or name have polite pages" {
   expect_polite_pages(puzzle.make(each(7, 1007, 1750)))
 }
+
+test "a key whose rival could spell a rude word is polite" {
+  (seed, limit) = each((u64(747), 7), (2414, 5), (4286, 6))
+  expect_polite_pages(puzzle.make(seed, limit))
+}
