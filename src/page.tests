@@ -1,6 +1,7 @@
 import ./drawings { height_of, top_of, view_of, width_of, written_on }
 import ./key
 import ./rudeness { rude_words_on }
+import ./samples { Limit, shortened_puzzle }
 import ./sheet
 
 test "a page is A4 however much is on it, and shows all of it with a margin" (lines: u8) {
@@ -19,15 +20,9 @@ test "a page is A4 however much is on it, and shows all of it with a margin" (li
   expect (view_width * 1123 - view_height * 794).abs() < 1123
 }
 
-// These limits run from refusing most seeds to changing few of them.
-type Limit = Int where 4 <= it <= 9
-
 test "the numbers at the top of either page make that same puzzle again" (seed: u64, limit: Limit) {
   set_time_limit(120s)
-  made = puzzle.make(seed, limit) catch puzzle.NoFairTest(failure) {
-    puzzle.make(seed, failure.fewest_examples)
-  }
-
+  made = shortened_puzzle(seed, limit)
   numbers = [sheet.draw(made), key.draw(made)].map(
     svg => top_of(svg).join(" ").words().filter_map(word => word.to_u64())
   )
@@ -48,4 +43,9 @@ test "seeds that once spelled a rude word or name have polite pages" {
 test "a key whose rival could spell a rude word is polite" {
   (seed, limit) = each((u64(747), 7), (2414, 5), (4286, 6))
   expect_polite_pages(puzzle.make(seed, limit))
+}
+
+test "nothing on either page is rude" (seed: u64, limit: Limit) {
+  set_time_limit(120s)
+  expect_polite_pages(shortened_puzzle(seed, limit))
 }

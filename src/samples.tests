@@ -1,5 +1,6 @@
-// A small language that's written by hand, for the tests of several modules.
+// A small language that's written by hand, and sample puzzles, for the tests of several modules.
 import ./grammar { Grammar, Letters, Part, Rules }
+import ./puzzle { Puzzle }
 import ./sentence { Phrase }
 
 pub const cat = Phrase { noun: :cat }
@@ -33,4 +34,14 @@ pub fn sample_grammar(rules: Rules = plain_rules) -> Grammar {
   ]
 
   Grammar { rules, lexicon: Map.of_pairs(spellings) }
+}
+
+// These limits run from refusing most seeds to changing few of them.
+pub type Limit = Int where 4 <= it <= 9
+
+// If the limit is too low for this seed, it's raised to the lowest that will do.
+pub fn shortened_puzzle(seed: u64, limit: Limit) -> Puzzle {
+  puzzle.make(seed, limit) catch puzzle.NoFairTest(failure) {
+    puzzle.make(seed, failure.fewest_examples)
+  }
 }

@@ -1,3 +1,5 @@
+import ./rudeness { rude_words_in }
+
 test "English marks number and tense" {
   fox = Phrase { noun: :fox }
   geese = Phrase { noun: :goose, is_plural: true, adjective: :shy }
@@ -84,4 +86,12 @@ test "every verb has its English forms, in each tense and number" {
 test "just the verbs that need no object in English go without one" {
   expect Verb.all.filter(verb => not verb.takes_object)
     == [:dance, :jump, :laugh, :sing, :sleep, :sneeze, :swim, :yawn]
+}
+
+test "no English word has a rude piece, in any of its forms" {
+  forms = Noun.all.map(noun => "{noun.name} {noun.plural}")
+    + Verb.all.map(verb => "{verb.name} {verb.singular} {verb.past}")
+    + Adjective.all.map(adjective => "{adjective.name}")
+
+  expect rude_words_in(forms.join(" ")) == []
 }

@@ -1,4 +1,5 @@
 import ./grammar { Rules }
+import ./rudeness { listed_pieces, rude_words_in }
 import ./samples { dog, plain_rules, sample_grammar }
 import ./sentence { Phrase, Sentence, Tense }
 import ./student { Student }
@@ -97,4 +98,10 @@ test "a doubt says what's missing, or how a rival differs" {
     == "Another grammar that fits the examples says “mironki lalo”."
   expect describe_doubt(truth, :disputed(:reads(Sentence { subject: dog, verb: :sing })))
     == "A grammar that fits the examples also reads it as “The dog sings.”"
+}
+
+test "a doubt has no rude word, whatever a rival says" {
+  rude = "mi{each(listed_pieces.words().list())}o"
+  words: List<Text> = each([rude, "lalo"], ["lalo", rude])
+  expect rude_words_in(describe_doubt(sample_grammar(), :disputed(:says(words)))) == []
 }
