@@ -38,6 +38,8 @@
 - Words use only the letters a to z. No stem contains another stem or an ending.
 - The rude list is `rude_pieces` in src/language.stet. A language is spelled afresh if its name, or
   one of its stems followed by up to two of its endings, has one of those pieces.
+- The key never quotes a rival's rude word. It gives another rival's objection instead, or if they're
+  all rude, just says that another grammar "says it in other words".
 - No stem is one of the English words that puzzles use, such as "dog".
 - A seed is a whole number from 0 to 2^64 - 1. Saving a puzzle again replaces its files.
 - Pages are A4, with no option for other paper. A key with many examples or withheld tests is shrunk

@@ -97,7 +97,7 @@ fn Sounds.coin_each(self, edit rng: Rng, patterns: Str, count: Size) -> List<Tex
   spellings
 }
 
-fn is_rude(word: Str) -> Bool { rude_pieces.words().any(piece => word.contains(piece)) }
+pub fn is_rude(word: Str) -> Bool { rude_pieces.words().any(piece => word.contains(piece)) }
 
 // A stem such as "dog" would mislead, since it would mean something else.
 fn is_english(stem: Str) -> Bool {

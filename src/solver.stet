@@ -3,6 +3,7 @@
 part proofs/solver
 
 import ./grammar { Grammar, Lexicon, Part, Rules, Shape, is_stem_of, says, spells }
+import ./language
 import ./sentence { Sentence, Vocabulary, is_well_formed }
 
 // A sentence in both languages.
@@ -343,6 +344,11 @@ pub type Dissent =
   | says(List<Text>)  // It puts the English into these other words.
   | reads(Sentence)   // It could also read the words this way.
 
+// A rival may cut words in other places, and so spell a rude one that the language never would.
+pub fn Dissent.is_rude(self) -> Bool {
+  self is :says(words) and words.any(word => language.is_rude(word))
+}
+
 // The grammar translates the test as the key does, in both directions.
 pub spec fn agrees(rival: Grammar, answer: Pair) -> Bool {
   says(rival, answer.sentence, answer.words) and every meaning: Sentence {
@@ -373,7 +379,8 @@ pub fn dissent(rival: Grammar, answer: Pair) -> Dissent? {
   :reads(other)
 }
 
-// Returns none if all of the grammars agree with the key.
+// Returns none if all of the grammars agree with the key. A rude dissent is the last resort, since
+// the key can't quote it.
 pub fn first_dissent(rivals: [Grammar], answer: Pair) -> Dissent? {
   claim if result is some(how) {
     any rival in rivals { dissents(rival, answer, how) }
@@ -389,9 +396,14 @@ pub fn first_dissent(rivals: [Grammar], answer: Pair) -> Dissent? {
     }
   }
 
+  var last_resort: Dissent? = none
   for rival in rivals {
-    if dissent(rival, answer) is some(found) { return found }
+    found = dissent(rival, answer) else continue
+    if not found.is_rude() { return found }
+    last_resort = found
   }
+
+  if last_resort is not none { return last_resort }
 
   prove every truth: Grammar {
     if has_grammar(rivals, truth) { says(truth, answer.sentence, answer.words) }

@@ -56,6 +56,16 @@ test "words with two readings draw dissent" {
   expect dissent(rival, pair(sings(cat), "miro lalo")) is none
 }
 
+test "a rude dissent is only given if there's no other" {
+  answer = pair(sings(cat), "miro lalo")
+  agreeing = sample_grammar()
+  var rude = sample_grammar(), polite = sample_grammar()
+  rude.lexicon[:noun(:cat)] = "mirape"
+  polite.lexicon[:noun(:cat)] = "mir"
+  expect first_dissent([rude, agreeing, polite, rude], answer) == :says(["mir", "lalo"])
+  expect first_dissent([rude, agreeing], answer) == :says(["mirape", "lalo"])
+}
+
 test "nothing fits examples that contradict each other" {
   expect fitting_grammars([pair(sings(cat), "miro lalo"), pair(sings(cat), "balo lalo")]).is_empty()
   expect fitting_grammars([pair(sings(cat), "miro")]).is_empty()

@@ -105,6 +105,8 @@ pub fn describe_doubt(truth: Grammar, doubt: Doubt) -> Text {
     :too_little_shown(stem) => "No example has the word for “{label(truth.rules.case, stem)}”."
     :disputed(:cannot_say) =>
       "Another grammar that fits the examples would need an ending that they don’t show."
+    :disputed(how) if how.is_rude() =>
+      "Another grammar that fits the examples says it in other words."
     :disputed(:says(words)) => "Another grammar that fits the examples says “{words.join(" ")}”."
     :disputed(:reads(other)) =>
       "A grammar that fits the examples also reads it as “{other.english()}”"

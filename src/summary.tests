@@ -96,6 +96,8 @@ test "a doubt says what's missing, or how a rival differs" {
     == "Another grammar that fits the examples would need an ending that they don’t show."
   expect describe_doubt(truth, :disputed(:says(["mironki", "lalo"])))
     == "Another grammar that fits the examples says “mironki lalo”."
+  expect describe_doubt(truth, :disputed(:says(["mirape", "lalo"])))
+    == "Another grammar that fits the examples says it in other words."
   expect describe_doubt(truth, :disputed(:reads(Sentence { subject: dog, verb: :sing })))
     == "A grammar that fits the examples also reads it as “The dog sings.”"
 }
