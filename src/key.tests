@@ -152,3 +152,11 @@ test "the key to a shorter puzzle can be told from the key to the full one" {
   expect read_row(full, "C") != read_row(shorter, "C")
   expect drawings.top_of(full) != drawings.top_of(shorter)
 }
+
+test "a withheld test is split into labeled parts" {
+  pieces = under_heading(draw(puzzle.make(12, 6)), "Withheld from the sheet")
+  tiles = pieces.filter(piece => piece.font_size == 15).map(piece => piece.words)
+  labels = pieces.filter(piece => piece.font_size == 10).map(piece => piece.words)
+  expect tiles.join(" ").contains("redes ra gonem bo ra fegi po tike")
+  expect labels.join(" ").contains("tiny PL tiger NOM PL scare PST cat")
+}
