@@ -1,6 +1,7 @@
 // Reads back what a page says, for the tests of several modules.
 
 pub data Written { x: Int, y: Int, font_size: Int, anchor: Text, words: Text }
+pub data Painted { x: Int, y: Int, width: Int, height: Int, color: Text }
 
 fn attribute(element: Str, name: Str) -> Text {
   rest = element.cut_text(" {name}=\"").1 else panic("the element has no {name}")
@@ -31,6 +32,17 @@ pub fn written_on(svg: Str) -> List<Written> {
     font_size: number(line, "font-size"),
     anchor: attribute(line, "text-anchor"),
     words: line.trim_suffix("</text>").cut_last('>').1 else panic("the tag doesn't end"),
+  })
+}
+
+// Returns the page's boxes, apart from its background.
+pub fn painted_on(svg: Str) -> List<Painted> {
+  svg.lines().filter(line => line.starts_with("<rect x=")).map(line => Painted {
+    x: number(line, "x"),
+    y: number(line, "y"),
+    width: number(line, "width"),
+    height: number(line, "height"),
+    color: attribute(line, "fill"),
   })
 }
 

@@ -1,32 +1,78 @@
-import ./drawings { Written, under_heading, written_on }
+import ./drawings { Written, painted_on, under_heading, written_on }
 import ./grammar { Case, Rules }
-import ./samples { sample_grammar }
+import ./samples { Limit, sample_grammar, shortened_puzzle }
 import ./sentence { Phrase }
 import ./student { Student }
 
-data Row { words: List<Text>, tiles: List<Text>, labels: List<Text>, english: Text }
+data Row {
+  words: List<Text>,
+  tiles: List<Text>,
+  colors: List<Text>,
+  labels: List<Text>,
+  english: Text,
+}
 
-// Reads a row as a person would: tiles join into words, and a label in capitals marks an ending.
-fn read_row(svg: Str, marker: Str) -> Row {
-  pieces = written_on(svg)
-  top = (pieces.first_where(piece => piece.words == marker) else panic("there's no such row")).y
-  row = pieces.filter(piece => top <= piece.y < top + row_height and piece.words != marker)
+// Reads a row as a person would: tiles that touch join into a word, and each has a label under it.
+fn read_pieces(svg: Str, row: [Written]) -> Row {
+  boxes = painted_on(svg)
   tiles = row.filter(piece => piece.font_size == 15).sorted_by(piece => piece.x)
   labels = row.filter(piece => piece.font_size == 10).sorted_by(piece => piece.x)
-  var words = List<Text>()
+  var words = List<Text>(), colors = List<Text>(), last_end = 0
   for tile in tiles {
     label = labels.first_where(each => each.x == tile.x) else panic("a tile has no label")
-    if label.words == label.words.lower_ascii() { words.push("") }
+    box = boxes.last_where(each => {
+      each.x < tile.x < each.x + each.width and each.y < tile.y < each.y + each.height
+    }) else panic("a tile has no box")
+
+    // A word begins with its stem, whose label is in small letters.
+    starts_word = box.x > last_end
+    expect box.x >= last_end and starts_word == (label.words == label.words.lower_ascii())
+    if starts_word { words.push("") }
     words[words.size - 1].add(tile.words)
+    colors.push(box.color)
+    last_end = box.x + box.width
   }
 
+  expect last_end < english_left
   english = row.filter(piece => piece.x == english_left).map(piece => piece.words).join(" ")
   Row {
     words,
     tiles: tiles.map(tile => tile.words),
+    colors,
     labels: labels.map(label => label.words),
     english,
   }
+}
+
+fn read_row(svg: Str, marker: Str) -> Row {
+  pieces = written_on(svg)
+  top = (pieces.first_where(piece => piece.words == marker) else panic("there's no such row")).y
+  row = pieces.filter(piece => top <= piece.y < top + row_height and piece.words != marker)
+  read_pieces(svg, row)
+}
+
+// Returns each withheld test's row, from the top down, and the reason that's under it. A letter or
+// a number is the same size as a reason, so one that's there shows as a reason too many.
+fn read_withheld(svg: Str) -> List<(Row, Text)> {
+  if not svg.contains("Withheld") { return [] }
+
+  var found = List<(Row, Text)>(), row = List<Written>(), last_reason_y = 0
+  for piece in under_heading(svg, "Withheld from the sheet").sorted_by(piece => piece.y) {
+    // Nothing runs into the reason that's above it.
+    expect piece.y - piece.font_size > last_reason_y + 3
+    if piece.font_size != 12 or piece.x == english_left {
+      row.push(piece)
+      continue
+    }
+
+    expect row.all(above => piece.y - piece.font_size >= above.y + 2)
+    found.push((read_pieces(svg, row), piece.words))
+    row.clear()
+    last_reason_y = piece.y
+  }
+
+  expect row.is_empty()
+  found
 }
 
 // Returns the lines of the dictionary, as a headword and the meaning that's printed beside it.
@@ -73,13 +119,20 @@ fn expect_true_key(made: Puzzle) {
 
   expect reader.rules == summary.describe_rules(truth)
 
-  var rows = made.questions().map(question => (question.letter, question.answer))
-  for at, example in made.examples { rows.push(("{at + 1}", example)) }
-  for (marker, pair) in rows {
+  var rows = made.questions().map(question => (read_row(svg, question.letter), question.answer))
+  for at, example in made.examples { rows.push((read_row(svg, "{at + 1}"), example)) }
+
+  withheld = read_withheld(svg)
+  expect withheld.map(((_, reason)) => reason)
+    == made.withheld.map(each => summary.describe_doubt(truth, each.doubt))
+  for at, each in made.withheld { rows.push((withheld[at].0, each.test)) }
+
+  for (row, pair) in rows {
     parts = truth.rules.shapes(pair.sentence).flat_map(shape => shape)
-    expect read_row(svg, marker) == Row {
+    expect row == Row {
       words: pair.words,
       tiles: parts.map(part => truth.lexicon[part]),
+      colors: parts.map(part => copy color_of(part)),
       labels: parts.map(part => names_of(truth.rules.case, part).0),
       english: pair.sentence.english(),
     }
@@ -95,6 +148,11 @@ test "the key's labeled parts, its rules and its dictionary all give the sheet's
   seed: u64,
 ) {
   expect_true_key(puzzle.make(seed))
+}
+
+test "a shorter puzzle's key splits every sentence, withheld or not" (seed: u64, limit: Limit) {
+  set_time_limit(120s)
+  expect_true_key(shortened_puzzle(seed, limit))
 }
 
 test "the key names the case ending rightly in each kind of language" {
@@ -132,12 +190,6 @@ test "the key says why each withheld test was withheld" {
   made = puzzle.make(1, 5)
   expect made.withheld.size == 5
   expect_true_key(made)
-
-  lines = under_heading(draw(made), "Withheld from the sheet").map(piece => piece.words)
-  expect lines == made.withheld.flat_map(each => [
-    "{each.test.words.join(" ")} — {each.test.sentence.english()}",
-    summary.describe_doubt(made.language.grammar, each.doubt),
-  ])
 }
 
 test "a key with eleven examples is still one A4 page" {
