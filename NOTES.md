@@ -9,8 +9,8 @@
 4. No example is padding: without any one of them, some test would have to be withheld, or
    another example would have nothing close to be compared with.
 5. The sheet doesn't give an answer away: no test is one of the examples.
-6. The key's labeled parts join up into exactly the words on the sheet, and its labels, rules and
-   dictionary are true of the language.
+6. Every sentence in the key, withheld or not, is split into labeled parts that join up into exactly
+   its words. The labels, rules and dictionary are true of the language.
 7. The same seed and options give me the same puzzle again, and both pages print that seed.
    A shortened puzzle's pages say so, with its number of examples, so no two puzzles are headed alike.
 8. No word or language name on either page contains a piece from the rude list.
@@ -38,6 +38,8 @@
 - Words use only the letters a to z. No stem contains another stem or an ending.
 - The rude list is `rude_pieces` in src/language.stet. A language is spelled afresh if its name, or
   one of its stems followed by up to two of its endings, has one of those pieces.
+- The key draws a withheld test as it draws an answer, but with no letter or number, and with its
+  reason under it. A rival's words that a reason quotes aren't split.
 - The key never quotes a rival's rude word. It gives another rival's objection instead, or if they're
   all rude, just says that another grammar "says it in other words".
 - No stem is one of the English words that puzzles use, such as "dog".

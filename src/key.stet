@@ -7,6 +7,7 @@ import ./summary
 
 const text_left = left + 36
 const row_height = 39
+const reason_height = 22
 const word_gap = 10
 
 // The English has the last 190 pixels of a row, which hold about this many letters.
@@ -47,8 +48,9 @@ fn draw_english(edit key: Page, english: Str) {
   }
 }
 
-fn draw_sentence(edit key: Page, truth: Grammar, marker: Str, sentence: Sentence) {
-  key.marker(key.y + 13, marker)
+// A sentence that isn't on the sheet has no marker.
+fn draw_sentence(edit key: Page, truth: Grammar, marker: Str?, sentence: Sentence) {
+  if marker is some(name) { key.marker(key.y + 13, name) }
   var x = text_left
   for parts in truth.rules.shapes(sentence) { x = draw_word(edit key, truth, parts, x) + word_gap }
   draw_english(edit key, sentence.english())
@@ -75,11 +77,12 @@ fn draw_dictionary(edit key: Page, truth: Grammar) {
 fn draw_withheld(edit key: Page, shown: Puzzle) {
   if shown.withheld.is_empty() { return }
 
+  truth = shown.language.grammar
   key.heading("Withheld from the sheet")
   for each in shown.withheld {
-    key.line(:body, "{each.test.words.join(" ")} — {each.test.sentence.english()}")
-    key.line(:note, summary.describe_doubt(shown.language.grammar, each.doubt))
-    key.y += 4
+    draw_sentence(edit key, truth, none, each.test.sentence)
+    key.text(:note, text_left, key.y + 11, summary.describe_doubt(truth, each.doubt))
+    key.y += reason_height
   }
 }
 
