@@ -1,6 +1,7 @@
 // These tests run the real main on a simulated machine.
 import server/scenarios { CommandResult, read_file, run_command }
 import ./drawings
+import ./rudeness { rude_words_on }
 import ./solver
 
 fn with_tool(scene: fn()) {
@@ -58,11 +59,27 @@ test "a shorter puzzle is made again by its seed and its number of examples" wit
   })
 }
 
+test "a seed whose first spelling is rude saves polite pages" with scenarios {
+  with_tool(() => {
+    (arguments, name) = each(
+      ("7 -o club", "club/puzzle-7"),
+      ("184", "./puzzle-184"),
+      ("1007", "./puzzle-1007"),
+      ("1468", "./puzzle-1468"),
+      ("1750", "./puzzle-1750"),
+    )
+
+    expect run_command(arguments) == CommandResult { stdout: "{name}.svg\n{name}-key.svg\n" }
+    expect saved_pages(arguments).flat_map(svg => rude_words_on(svg)) == []
+  })
+}
+
 test "withheld tests are reported" with scenarios {
   with_tool(() => {
-    expect run_command("1 --max-examples 5") == CommandResult {
-      stdout: "./puzzle-1-max5.svg\n./puzzle-1-max5-key.svg\n",
-      stderr: "decode: withheld 5 of the tests; the key says why\n",
+    (seed, limit, count) = each((1, 5, 5), (12, 6, 2))
+    expect run_command("{seed} --max-examples {limit}") == CommandResult {
+      stdout: "./puzzle-{seed}-max{limit}.svg\n./puzzle-{seed}-max{limit}-key.svg\n",
+      stderr: "decode: withheld {count} of the tests; the key says why\n",
     }
   })
 }
