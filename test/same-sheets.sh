@@ -1,0 +1,13 @@
+#!/bin/sh
+# A club may keep only a seed, so its sheet mustn't change by a byte. The checksum was taken before
+# the rude list last grew, and the seeds that could spell a new piece are left out.
+set -eu
+
+for seed in $(seq 0 59) 184 747 1468; do
+  case $seed in 7 | 25) continue ;; esac
+  "$PROGRAM" "$seed" > /dev/null
+  "$PROGRAM" "$seed" --max-examples 7 > /dev/null 2>&1
+  cat "puzzle-$seed.svg" "puzzle-$seed-max7.svg" >> sheets
+done
+
+test "$(cksum < sheets)" = "3190378107 2756683"
