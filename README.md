@@ -78,6 +78,10 @@ Only tested:
   examples. The examples chosen under a limit may settle fewer tests than others would.
 - The English has the right form of every noun and verb, and no two meanings share a sentence.
 - The pages are right. The tests read back the sheet's sentences, and the key's tiles, labels, rules,
-  dictionary and reasons for withholding. How they look isn't tested, beyond their size and margins.
+  dictionary and reasons for withholding. Withheld tests are read back as answers are. How the pages
+  look isn't tested, beyond their size and margins, and the colors and spacing of the key's rows.
+- No word or language name on either page has a piece from the rude list, even in a rival's words
+  that the key quotes. Each piece is tried, against a second copy of the list.
+- About sixty seeds' sheets, full and shortened, are byte for byte what they were before that list grew.
 - What's printed at the top of either page makes the same puzzle again.
 - A language's vocabulary and spelling keep to the rules in NOTES.md.
