@@ -63,7 +63,8 @@ test "a limit that the puzzle already meets changes nothing" {
   expect make(5, full.examples.size) == full
 }
 
-test "a seed whose wrong guesses once multiplied for many seconds" { expect_sound(make(114)) }
+// test/speed.py checks that they no longer do.
+test "seeds whose wrong guesses once multiplied for seconds" { expect_sound(make(each(114, 579))) }
 
 test "with too few examples for any test, the failure says how many would do" {
   set_time_limit(120s)
