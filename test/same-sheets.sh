@@ -8,6 +8,10 @@ for seed in $(seq 0 59) 184 747 1468; do
   "$PROGRAM" "$seed" > /dev/null
   "$PROGRAM" "$seed" --max-examples 7 > /dev/null 2>&1
   cat "puzzle-$seed.svg" "puzzle-$seed-max7.svg" >> sheets
+  cat "puzzle-$seed-key.svg" "puzzle-$seed-max7-key.svg" >> keys
 done
 
 test "$(cksum < sheets)" = "3190378107 2756683"
+
+# This one was taken before there were levels.
+test "$(cksum < keys)" = "3911184498 7434571"
