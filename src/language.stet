@@ -1,6 +1,7 @@
 // Invents a language: its rules, what it has words for, and how they're spelled.
 import random { Rng }
 import ./grammar { Ending, Grammar, Lexicon, Part, Rules, says }
+import ./levels { Level }
 import ./sentence { Adjective, Noun, Sentence, Tense, Verb, Vocabulary }
 
 pub data Language { name: Text, vocabulary: Vocabulary, grammar: Grammar }
@@ -31,9 +32,13 @@ fn pick<T: Copy>(edit rng: Rng, items: [T]) -> T {
   rng.choice(items) else panic("there's always something to choose from")
 }
 
-// A language has at most one kind of agreement, since two are a lot for a beginner. Rivals may
-// still have both.
-fn invent_rules(edit rng: Rng) -> Rules {
+fn invent_rules(edit rng: Rng, level: Level?) -> Rules {
+  if level is some(grade) {
+    return pick(edit rng, grammar.repertoire().filter(rules => grade.allows(rules)))
+  }
+
+  // An ungraded language has at most one kind of agreement, since two are a lot for a beginner.
+  // Rivals may still have both.
   rules = pick(edit rng, grammar.repertoire())
   match rng.below(5) {
     0 => Rules { ..rules, adjective_agreement: :bare, verb_agreement: :absent }
@@ -42,11 +47,12 @@ fn invent_rules(edit rng: Rng) -> Rules {
   }
 }
 
-fn invent_vocabulary(edit rng: Rng) -> Vocabulary {
+fn invent_vocabulary(edit rng: Rng, level: Level?) -> Vocabulary {
   nouns = rng.sample(Noun.all, 4)
   transitive = rng.sample(Verb.all.filter(verb => verb.takes_object), 2)
   intransitive = rng.sample(Verb.all.filter(verb => not verb.takes_object), 2)
-  Vocabulary { nouns, verbs: transitive + intransitive, adjectives: rng.sample(Adjective.all, 2) }
+  adjectives = rng.sample(Adjective.all, if level == :easy { 0 } else { 2 })
+  Vocabulary { nouns, verbs: transitive + intransitive, adjectives }
 }
 
 fn stems_of(vocabulary: Vocabulary) -> List<Part> {
@@ -118,9 +124,18 @@ fn is_usable(stems: [Text], endings: [Text]) -> Bool {
   })
 }
 
-pub fn invent(edit rng: Rng) -> Language {
-  rules = invent_rules(edit rng)
-  vocabulary = invent_vocabulary(edit rng)
+fn Language.clashes_with(self, other: Language) -> Bool {
+  @name == other.name or @grammar.lexicon.any((part, letters) => {
+    part is not :ending(_)
+      and other.grammar.lexicon.any(
+        (stem, spelling) => stem is not :ending(_) and spelling == letters
+      )
+  })
+}
+
+fn invent_unlike(edit rng: Rng, level: Level?, others: [Language]) -> Language {
+  rules = invent_rules(edit rng, level)
+  vocabulary = invent_vocabulary(edit rng, level)
   stem_parts = stems_of(vocabulary)
   ending_parts = endings_of(rules)
   sounds = invent_sounds(edit rng, stem_parts.size + 2)
@@ -133,12 +148,37 @@ pub fn invent(edit rng: Rng) -> Language {
     var lexicon = Lexicon()
     for at, part in stem_parts { lexicon[part] = stems[at] }
     for at, part in ending_parts { lexicon[part] = endings[at] }
-    return Language {
+    tongue = Language {
       name: "{name[..1].upper_ascii()}{name[1..]}",
       vocabulary,
       grammar: Grammar { rules, lexicon },
     }
+
+    if not others.any(other => tongue.clashes_with(other)) { return tongue }
   }
+}
+
+// Each of a seed's puzzles has its own random numbers. Stream 1 draws the pages' border.
+table stream_of(level: Level?) -> Int {
+  none          => 0
+  some(:easy)   => 2
+  some(:medium) => 3
+  some(:hard)   => 4
+}
+
+// Returns the seed's language at this level, and the generator for the rest of its puzzle. One
+// table's key mustn't spoil another's sheet, so each language avoids those that come before it.
+pub fn invent(seed: u64, level: Level?) -> (Language, Rng) {
+  in_order: [Level?; 4] = [none, :easy, :medium, :hard]
+  var earlier = List<Language>()
+  for next in in_order {
+    var rng = random.stream(seed, stream_of(next))
+    tongue = invent_unlike(edit rng, next, earlier)
+    if next == level { return (tongue, rng) }
+    earlier.push(tongue)
+  }
+
+  panic("every level has its turn")
 }
 
 // Returns the words that say `sentence`, which has to keep to the language's vocabulary.

@@ -1,12 +1,12 @@
 import ./rudeness { listed_pieces, rude_words_in }
 
-fn from_seed(seed: u64) -> Language {
-  var rng = random.new(seed)
-  invent(edit rng)
-}
+fn from_seed(seed: u64, level: Level? = none) -> Language { invent(seed, level).0 }
 
-test "a language says each of its sentences in a different way, and politely" (seed: u64) {
-  language = from_seed(seed)
+test "a language says each of its sentences in a different way, and politely" (
+  seed: u64,
+  level: Level?,
+) {
+  language = from_seed(seed, level)
   said = language.vocabulary.sentences().map(sentence => language.say(sentence))
   expect Set.of(said).size == said.size
   for word in Set.of(said.flat_map(words => words)) {
@@ -15,10 +15,14 @@ test "a language says each of its sentences in a different way, and politely" (s
   }
 }
 
-test "a language has its ten words, and no stem hides another part" (seed: u64) {
-  language = from_seed(seed)
+test "a language has its ten words, or eight at easy, and no stem hides another part" (
+  seed: u64,
+  level: Level?,
+) {
+  language = from_seed(seed, level)
   words = language.vocabulary
-  expect Set.of(words.nouns).size == 4 and Set.of(words.adjectives).size == 2
+  expect Set.of(words.nouns).size == 4
+  expect Set.of(words.adjectives).size == if level == :easy { 0 } else { 2 }
   expect Set.of(words.verbs).size == 4 and words.verbs.count(verb => verb.takes_object) == 2
 
   lexicon = language.grammar.lexicon
@@ -60,4 +64,51 @@ test "only the listed pieces are avoided" {
 test "a language's name is never rude" {
   expect from_seed(184).name == "Zafurfo"  // Its first try is "Ganusni".
   for seed in 0..1000 { expect rude_words_in(from_seed(u64(seed)).name) == [] }
+}
+
+test "a graded language keeps to its level, and the seed chooses the rest" {
+  level = each(Level.all)
+  rules = List.filled_by(100, seed => from_seed(u64(seed), level).grammar.rules)
+  found = [
+    rules.map(one => "{one.order.name}"),
+    rules.map(one => "{one.case.name}"),
+    rules.map(one => "{one.marks_present}"),
+    rules.map(one => "{one.adjective_agreement.name}/{one.verb_agreement != :absent}"),
+  ].map(choices => Set.of(choices).keys().sorted().join(" "))
+
+  expected: List<Text> = match level {
+    :easy => ["sov svo vso", "accusative", "false", "bare/false"]
+    :medium => [
+      "osv ovs sov svo vos vso",
+      "accusative nominative",
+      "false true",
+      "bare/true number/false number_and_case/false",
+    ]
+    :hard => [
+      "osv ovs sov vos vso",
+      "accusative ergative nominative",
+      "false true",
+      "number/true number_and_case/true",
+    ]
+  }
+
+  expect found == expected
+}
+
+test "a seed's four languages share no name, and no stem's spelling" {
+  for seed in 0..300 {
+    languages = [from_seed(u64(seed))] + Level.all.map(level => from_seed(u64(seed), level))
+    stems =
+      languages.flat_map(one => stems_of(one.vocabulary).map(stem => one.grammar.lexicon[stem]))
+    expect Set.of(stems).size == 10 + 8 + 10 + 10
+    expect Set.of(languages.map(one => one.name)).size == 4
+  }
+}
+
+test "a name that's taken is avoided, even if no stem is" {
+  var rng = random.new(12)
+  first = from_seed(12)
+  namesake = Language { ..from_seed(13), name: first.name }
+  expect not first.clashes_with(from_seed(13))
+  expect invent_unlike(edit rng, none, [namesake]).name != first.name
 }

@@ -1,5 +1,4 @@
 // Puts a puzzle together from a seed, with just enough examples and only fair tests.
-import random
 import ./contrast
 import ./fairness { Doubt, Evidence }
 import ./grammar { Grammar, Rules }
@@ -213,8 +212,7 @@ pub fn make(seed: u64, max_examples: Size? = none) -> Puzzle uses nothing {
   claim if succeeds and max_examples is some(limit) { result.examples.size <= limit }
   claim if succeeds { has_no_padding(result) }
 
-  var rng = random.new(seed)
-  tongue = language.invent(edit rng)
+  var (tongue, rng) = language.invent(seed, none)
   rules = tongue.grammar.rules
   var pool = selection.candidates(edit rng, tongue)
   tests = selection.choose_tests(edit rng, tongue.grammar, pool)

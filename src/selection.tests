@@ -1,8 +1,7 @@
 test "the tests use the whole language, and the examples are contrasts that settle them" (
   seed: u64,
 ) {
-  var rng = random.new(seed)
-  tongue = language.invent(edit rng)
+  var (tongue, rng) = language.invent(seed, none)
   rules = tongue.grammar.rules
   pool = candidates(edit rng, tongue)
   tests = choose_tests(edit rng, tongue.grammar, pool)
