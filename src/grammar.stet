@@ -15,6 +15,10 @@ pub table WordOrder | slots: [Slot; 3] {
 // An agent is the subject of a verb with an object, and a lone subject is that of any other verb.
 type Role = agent | lone_subject | object
 
+fn subject_role(sentence: Sentence) -> Role {
+  if sentence.object is none { :lone_subject } else { :agent }
+}
+
 // The one case ending that a language has, which shows who does what to whom.
 pub type Case = accusative | ergative | nominative
 
@@ -80,14 +84,17 @@ fn Rules.decline(self, stem: Part, is_plural: Bool, has_case: Bool) -> Shape {
   if @plural_precedes_case { shape(stem, plural, case) } else { shape(stem, case, plural) }
 }
 
+fn Rules.noun_shape(self, phrase: Phrase, role: Role) -> Shape {
+  @decline(:noun(phrase.noun), phrase.is_plural, is_marked(@case, role))
+}
+
 fn Rules.phrase_shapes(self, phrase: Phrase, role: Role) -> List<Shape> {
-  has_case = is_marked(@case, role)
-  noun = @decline(:noun(phrase.noun), phrase.is_plural, has_case)
+  noun = @noun_shape(phrase, role)
   stem = Part.adjective(phrase.adjective else return [noun])
   adjective = match @adjective_agreement {
     :bare => @decline(stem, false, false)
     :number => @decline(stem, phrase.is_plural, false)
-    :number_and_case => @decline(stem, phrase.is_plural, has_case)
+    :number_and_case => @decline(stem, phrase.is_plural, is_marked(@case, role))
   }
 
   if @adjective_precedes_noun { [adjective, noun] } else { [noun, adjective] }
@@ -142,11 +149,10 @@ pub fn Rules.shapes(self, sentence: Sentence) -> List<Shape> {
     }
   }
 
-  subject_role: Role = if sentence.object is none { :lone_subject } else { :agent }
   var shapes = List<Shape>()
   for slot in @order.slots {
     match slot {
-      :subject => shapes.append(@phrase_shapes(sentence.subject, subject_role))
+      :subject => shapes.append(@phrase_shapes(sentence.subject, subject_role(sentence)))
       :verb => shapes.push(@verb_shape(sentence))
       :object => if sentence.object is some(object) {
         shapes.append(@phrase_shapes(object, :object))
@@ -155,6 +161,23 @@ pub fn Rules.shapes(self, sentence: Sentence) -> List<Shape> {
   }
 
   shapes
+}
+
+// Returns those of the sentence's words that are nouns with an adjective, in the order they're
+// said.
+pub fn Rules.nouns_with_adjectives(self, sentence: Sentence) -> List<Shape> {
+  var nouns = List<Shape>()
+  for slot in @order.slots {
+    if slot == :subject and sentence.subject.adjective is not none {
+      nouns.push(@noun_shape(sentence.subject, subject_role(sentence)))
+    }
+
+    if slot == :object and sentence.object is some(object) and object.adjective is not none {
+      nouns.push(@noun_shape(object, :object))
+    }
+  }
+
+  nouns
 }
 
 pub spec fn joined(lexicon: Lexicon, parts: [Part]) -> [u8] {
