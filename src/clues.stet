@@ -9,6 +9,26 @@ pub type Clue =
   | with_adjective(Ending)  // An example has the ending on a noun with an adjective.
   | minimal_pair(Ending)    // Two examples' meanings differ only in what the ending shows.
 
+// A test with this meaning can only be posed at this level if the clue is given.
+pub spec fn Clue.is_needed(self, level: Level?, rules: Rules, test: Sentence) -> Bool {
+  match self {
+    :with_adjective(ending) => level is not none and rules.has_with_adjective(test, ending)
+    :minimal_pair(ending) => level == :easy
+      and any word in rules.shapes(test) { word.has(:ending(ending)) }
+  }
+}
+
+pub spec fn Clue.is_in(self, rules: Rules, examples: [Pair]) -> Bool {
+  match self {
+    :with_adjective(ending) => any example in examples {
+      rules.has_with_adjective(example.sentence, ending)
+    }
+    :minimal_pair(ending) => any a in examples {
+      any b in examples { is_minimal_pair(a.sentence, b.sentence, ending) }
+    }
+  }
+}
+
 fn in_other_number(phrase: Phrase) -> Phrase {
   Phrase { ..phrase, is_plural: not phrase.is_plural }
 }

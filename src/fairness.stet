@@ -1,12 +1,14 @@
 // Decides whether a test is fair to pose, given the examples.
 part proofs/fairness
 
+import ./clues { Clue }
 import ./grammar { Grammar, Part, Rules, Shape, is_stem_of, says }
+import ./levels { Level }
 import ./sentence { Sentence }
 import ./solver { Dissent, Pair, fits, has_grammar, is_covered, is_inferred, is_shown, reads_as }
 
 // Why a test has to be withheld.
-pub type Doubt = too_little_shown(Part) | disputed(Dissent)
+pub type Doubt = too_little_shown(Part) | disputed(Dissent) | missing(Clue)
 
 // Some word of one of these sentences has this part, and begins with this stem.
 spec fn is_shown_on(rules: Rules, pairs: [Pair], part: Part, stem: Part) -> Bool {
@@ -52,12 +54,20 @@ pub spec fn has_one_reading(examples: [Pair], answer: Pair) -> Bool {
   }
 }
 
+// The examples give every clue that the test calls for at this level.
+pub spec fn needs_no_guess(rules: Rules, examples: [Pair], answer: Pair, level: Level?) -> Bool {
+  every clue: Clue {
+    if clue.is_needed(level, rules, answer.sentence) { clue.is_in(rules, examples) }
+  }
+}
+
 // A test may be posed just if this holds. `rules` are the true ones.
-pub spec fn is_fair(rules: Rules, examples: [Pair], answer: Pair) -> Bool {
+pub spec fn is_fair(rules: Rules, examples: [Pair], answer: Pair, level: Level?) -> Bool {
   is_covered(rules, examples, answer.sentence)
     and is_taught(rules, examples, answer)
     and is_settled(examples, answer)
     and has_one_reading(examples, answer)
+    and needs_no_guess(rules, examples, answer, level)
 }
 
 // The rival differs from the key as the key would say that it does.
@@ -74,13 +84,24 @@ spec fn disputes(rival: Grammar, examples: [Pair], answer: Pair, how: Dissent) -
 }
 
 // The doubt is a true statement about this test and these examples.
-pub spec fn is_true_of(doubt: Doubt, rules: Rules, examples: [Pair], answer: Pair) -> Bool {
+pub spec fn is_true_of(
+  doubt: Doubt,
+  rules: Rules,
+  examples: [Pair],
+  answer: Pair,
+  level: Level?,
+) -> Bool {
   match doubt {
     :too_little_shown(part) =>
       is_shown(rules, [answer], part) and not stands_out(rules, examples, part)
     :disputed(how) => any rival: Grammar {
       fits(rival, examples) and disputes(rival, examples, answer, how)
     }
+
+    // This is only the reason if an ungraded puzzle would have none.
+    :missing(clue) => clue.is_needed(level, rules, answer.sentence)
+      and not clue.is_in(rules, examples)
+      and is_fair(rules, examples, answer, none)
   }
 }
 
@@ -174,14 +195,14 @@ pub fn Evidence.add(edit self, example: Pair) {
 }
 
 // Returns none if the test is fair. `rules` are the true ones.
-pub fn Evidence.doubt(self, rules: Rules, answer: Pair) -> Doubt? {
-  claim (result is none) == is_fair(rules, @examples, answer)
-  claim if result is some(doubt) { is_true_of(doubt, rules, @examples, answer) }
+pub fn Evidence.doubt(self, rules: Rules, answer: Pair, level: Level? = none) -> Doubt? {
+  claim (result is none) == is_fair(rules, @examples, answer, level)
+  claim if result is some(doubt) { is_true_of(doubt, rules, @examples, answer, level) }
 
   if unshown_part(rules, @examples, answer) is some(part) { return :too_little_shown(part) }
   if solver.first_dissent(@rivals, answer) is some(how) {
-    prove is_true_of(:disputed(how), rules, @examples, answer)
-        and not is_fair(rules, @examples, answer) by {
+    prove is_true_of(:disputed(how), rules, @examples, answer, level)
+        and not is_fair(rules, @examples, answer, level) by {
       if @rivals.first_where(each => solver.dissents(each, answer, how)) is some(rival) {
         dissent_is_a_dispute(rules, rival, @examples, answer, how)
       }
@@ -204,5 +225,5 @@ pub fn Evidence.doubt(self, rules: Rules, answer: Pair) -> Doubt? {
     }
   }
 
-  none
+  :missing(try clues.first_missing(level, rules, @examples, answer.sentence))
 }

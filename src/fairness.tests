@@ -58,3 +58,17 @@ test "adding examples one by one leaves the same rivals as starting with all of 
   expect evidence.rivals.size == rivals.size
   expect rivals.all(rival => evidence.rivals.has(rival))
 }
+
+test "a missing clue is only the reason when there's no other" {
+  var evidence = Evidence([sings(cat), sings(dogs)])
+  expect evidence.doubt(plain_rules, sings(cats), :easy) == :too_little_shown(:ending(:plural))
+
+  evidence.add(sees(cats, dog))
+  evidence.add(sees(dog, cat))
+  expect evidence.doubt(plain_rules, sees(dog, cats), :easy) is some(:disputed(_))
+  expect evidence.doubt(plain_rules, sings(cats)) is none
+  expect evidence.doubt(plain_rules, sings(cats), :easy) == :missing(:minimal_pair(:plural))
+
+  evidence.add(sings(dog))
+  expect evidence.doubt(plain_rules, sings(cats), :easy) is none
+}

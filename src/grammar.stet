@@ -163,6 +163,17 @@ pub fn Rules.shapes(self, sentence: Sentence) -> List<Shape> {
   shapes
 }
 
+spec fn Rules.marks_with_adjective(self, phrase: Phrase, role: Role, ending: Ending) -> Bool {
+  phrase.adjective is not none
+    and ((ending == :plural and phrase.is_plural) or (ending == :case and is_marked(@case, role)))
+}
+
+// One of the sentence's nouns has both an adjective and this ending.
+pub spec fn Rules.has_with_adjective(self, sentence: Sentence, ending: Ending) -> Bool {
+  @marks_with_adjective(sentence.subject, subject_role(sentence), ending)
+    or (sentence.object is some(object) and @marks_with_adjective(object, :object, ending))
+}
+
 // Returns those of the sentence's words that are nouns with an adjective, in the order they're
 // said.
 pub fn Rules.nouns_with_adjectives(self, sentence: Sentence) -> List<Shape> {

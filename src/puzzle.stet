@@ -3,6 +3,7 @@ import ./contrast
 import ./fairness { Doubt, Evidence }
 import ./grammar { Grammar, Rules }
 import ./language { Language }
+import ./levels { Level }
 import ./selection
 import ./solver { Pair }
 
@@ -10,6 +11,7 @@ pub data Withheld { test: Pair, doubt: Doubt }
 
 pub type Puzzle {
   pub readonly seed: u64,
+  pub readonly level: Level?,
   pub readonly is_shortened: Bool,  // The seed's full puzzle has more examples than were allowed.
   pub readonly language: Language,
   pub readonly examples: List<Pair>,
@@ -30,10 +32,15 @@ pub type Puzzle {
   // Each of those endings is seen on two different stems.
   claim every test in @tests { fairness.is_taught(@language.grammar.rules, @examples, test) }
 
+  // A graded test has the clues that its level calls for.
+  claim every test in @tests {
+    fairness.needs_no_guess(@language.grammar.rules, @examples, test, @level)
+  }
+
   // No fair test is withheld, and the reason that's given is true.
   claim every each in @withheld {
-    not fairness.is_fair(@language.grammar.rules, @examples, each.test)
-      and fairness.is_true_of(each.doubt, @language.grammar.rules, @examples, each.test)
+    not fairness.is_fair(@language.grammar.rules, @examples, each.test, @level)
+      and fairness.is_true_of(each.doubt, @language.grammar.rules, @examples, each.test, @level)
   }
 
   // Every sentence follows the language's grammar exactly, even one that's only in the key.
@@ -58,32 +65,32 @@ spec fn has_contrast(examples: [Pair], example: Pair) -> Bool {
 
 // Without the example at `at`, some test would be unfair, or another example would lose its only
 // close contrast.
-spec fn is_needed(rules: Rules, examples: [Pair], tests: [Pair], at: Int) -> Bool {
+spec fn is_needed(rules: Rules, examples: [Pair], tests: [Pair], level: Level?, at: Int) -> Bool {
   require 0 <= at < examples.size
 
   fewer = examples.without(at)
-  (any test in tests { not fairness.is_fair(rules, fewer, test) }) or any example in fewer {
+  (any test in tests { not fairness.is_fair(rules, fewer, test, level) }) or any example in fewer {
     has_contrast(examples, example) and not has_contrast(fewer, example)
   }
 }
 
 spec fn has_no_padding(puzzle: Puzzle) -> Bool {
   every at in 0..puzzle.examples.size {
-    is_needed(puzzle.language.grammar.rules, puzzle.examples, puzzle.tests, at)
+    is_needed(puzzle.language.grammar.rules, puzzle.examples, puzzle.tests, puzzle.level, at)
   }
 }
 
 // So few examples were allowed that every test had to be withheld.
 pub data NoFairTest { fewest_examples: Size }
 
-fn is_enough(rules: Rules, examples: [Pair], tests: [Pair]) -> Bool {
-  claim result == every test in tests { fairness.is_fair(rules, examples, test) }
+fn is_enough(rules: Rules, examples: [Pair], tests: [Pair], level: Level?) -> Bool {
+  claim result == every test in tests { fairness.is_fair(rules, examples, test, level) }
 
   // The search is slowest when the examples show too little, which is quick to see.
   if tests.any(test => fairness.unshown_part(rules, examples, test) is not none) { return false }
 
   evidence = Evidence(examples)
-  tests.all(test => evidence.doubt(rules, test) is none)
+  tests.all(test => evidence.doubt(rules, test, level) is none)
 }
 
 fn isolated_count(examples: [Pair]) -> Int {
@@ -94,19 +101,19 @@ fn isolated_count(examples: [Pair]) -> Int {
 
 // An example that logic could do without is still kept if it's the only contrast for another. The
 // early examples are the plainest, so this tries the latest first.
-fn find_spare(rules: Rules, examples: [Pair], tests: [Pair]) -> Int? {
+fn find_spare(rules: Rules, examples: [Pair], tests: [Pair], level: Level?) -> Int? {
   claim if result is none {
-    every at in 0..examples.size { is_needed(rules, examples, tests, at) }
+    every at in 0..examples.size { is_needed(rules, examples, tests, level, at) }
   }
 
   claim if result is some(at) {
     0 <= at < examples.size
-      and every test in tests { fairness.is_fair(rules, examples.without(at), test) }
+      and every test in tests { fairness.is_fair(rules, examples.without(at), test, level) }
   }
 
   for at in reverse 0..examples.size {
     fewer = examples[..at] + examples[at + 1..]
-    if isolated_count(fewer) <= isolated_count(examples) and is_enough(rules, fewer, tests) {
+    if isolated_count(fewer) <= isolated_count(examples) and is_enough(rules, fewer, tests, level) {
       return at
     }
   }
@@ -115,16 +122,22 @@ fn find_spare(rules: Rules, examples: [Pair], tests: [Pair]) -> Int? {
 }
 
 // A later contrast can do an earlier one's work, so this drops those that no fair test needs.
-fn just_enough(rules: Rules, chosen: Evidence, tests: [Pair]) -> List<Pair> {
+fn just_enough(rules: Rules, chosen: Evidence, tests: [Pair], level: Level?) -> List<Pair> {
   claim every example in result { chosen.examples.has(example) }
   claim every at in 0..result.size {
-    is_needed(rules, result, tests.filter(test => fairness.is_fair(rules, result, test)), at)
+    is_needed(
+      rules,
+      result,
+      tests.filter(test => fairness.is_fair(rules, result, test, level)),
+      level,
+      at,
+    )
   }
 
-  fair = tests.filter(test => chosen.doubt(rules, test) is none)
+  fair = tests.filter(test => chosen.doubt(rules, test, level) is none)
   var examples = copy chosen.examples
-  while find_spare(rules, examples, fair) is some(at) {
-    invariant every test in fair { fairness.is_fair(rules, examples, test) }
+  while find_spare(rules, examples, fair, level) is some(at) {
+    invariant every test in fair { fairness.is_fair(rules, examples, test, level) }
 
     examples.remove(at)
   }
@@ -153,6 +166,7 @@ fn pose(
   tongue: Language,
   examples: [Pair],
   candidates: [Pair],
+  level: Level?,
   is_shortened: Bool = false,
 ) -> Puzzle {
   proved require solver.is_grammatical(tongue.grammar, examples)
@@ -160,17 +174,18 @@ fn pose(
   proved require every test in candidates { not examples.has(test) }
 
   claim result.seed == seed and identical(result.language, tongue) and result.examples == examples
+  claim result.level == level
 
   // No test is lost or made up, and the fair ones are posed.
   claim result.tests
-    == candidates.filter(test => fairness.is_fair(tongue.grammar.rules, examples, test))
+    == candidates.filter(test => fairness.is_fair(tongue.grammar.rules, examples, test, level))
   claim result.withheld.map(each => each.test)
-    == candidates.filter(test => not fairness.is_fair(tongue.grammar.rules, examples, test))
+    == candidates.filter(test => not fairness.is_fair(tongue.grammar.rules, examples, test, level))
 
   evidence = Evidence(examples)
   var tests = List<Pair>(), withheld = List<Withheld>()
   for test in candidates {
-    match evidence.doubt(tongue.grammar.rules, test) {
+    match evidence.doubt(tongue.grammar.rules, test, level) {
       none => tests.push(test)
       some(doubt) => withheld.push(Withheld { test, doubt })
     }
@@ -184,7 +199,7 @@ fn pose(
     test_is_unlike_example(tongue.grammar, examples, test, example)
   }
 
-  Puzzle { seed, is_shortened, language: tongue, examples, tests, withheld }
+  Puzzle { seed, level, is_shortened, language: tongue, examples, tests, withheld }
 }
 
 fn Puzzle.is_within(self, max_examples: Size?) -> Bool {
@@ -226,8 +241,8 @@ pub fn make(seed: u64, max_examples: Size? = none) -> Puzzle uses nothing {
     }
 
     chosen = selection.choose_examples(edit rng, rules, pool, tests[..count])
-    examples = just_enough(rules, chosen, tests[..count])
-    draft = pose(seed, tongue, examples, tests, is_shortened: count < tests.size)
+    examples = just_enough(rules, chosen, tests[..count], none)
+    draft = pose(seed, tongue, examples, tests, none, is_shortened: count < tests.size)
     if draft.tests.is_empty() { continue }
     if not draft.is_shortened and draft.is_within(max_examples) { return draft }
     drafts.push(draft)

@@ -1,6 +1,7 @@
 import ./grammar { Grammar, Part }
 import ./samples { cat, cats, dog, dogs, sample_grammar }
 import ./sentence { Phrase, Sentence, Vocabulary }
+import ./summary
 
 fn parts_in(rules: Rules, pair: Pair) -> List<Part> {
   rules.shapes(pair.sentence).flat_map(shape => shape)
@@ -20,7 +21,8 @@ fn expect_sound(puzzle: Puzzle) {
   for at in 0..puzzle.examples.size {
     fewer = puzzle.examples[..at] + puzzle.examples[at + 1..]
     expect isolated_count(fewer) > 0
-      or not pose(puzzle.seed, puzzle.language, fewer, puzzle.tests).withheld.is_empty()
+      or not pose(puzzle.seed, puzzle.language, fewer, puzzle.tests, puzzle.level).withheld
+        .is_empty()
   }
 }
 
@@ -85,7 +87,7 @@ test "a test is withheld if two grammars that fit would order its endings differ
   ]
 
   pairs = sentences.map(sentence => Pair { sentence, words: tongue.say(sentence) })
-  puzzle = pose(0, tongue, pairs[..4], pairs[4..])
+  puzzle = pose(0, tongue, pairs[..4], pairs[4..], none)
   expect puzzle.tests == [pairs[4]]
   expect puzzle.withheld.map(each => each.test) == [pairs[5]]
   expect puzzle.withheld[0].doubt is :disputed(_)
@@ -93,4 +95,11 @@ test "a test is withheld if two grammars that fit would order its endings differ
 
 test "allowing one more example doesn't cost a test" {
   expect make(143, 7).tests.size >= make(143, 6).tests.size
+}
+
+test "seed 1's test E would be withheld from a graded sheet, since it takes a guess" {
+  made = make(1)
+  graded = pose(1, made.language, made.examples, [made.questions()[4].answer], :medium)
+  expect graded.withheld.map(each => summary.describe_doubt(made.language.grammar, each.doubt))
+    == ["No example has an adjective on a noun with -kom."]
 }

@@ -110,5 +110,8 @@ pub fn describe_doubt(truth: Grammar, doubt: Doubt) -> Text {
     :disputed(:says(words)) => "Another grammar that fits the examples says “{words.join(" ")}”."
     :disputed(:reads(other)) =>
       "A grammar that fits the examples also reads it as “{other.english()}”"
+    :missing(:with_adjective(which)) =>
+      "No example has an adjective on a noun with {ending(truth, which)}."
+    :missing(:minimal_pair(which)) => "No minimal pair shows {ending(truth, which)}."
   }
 }

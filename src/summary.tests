@@ -100,6 +100,9 @@ test "a doubt says what's missing, or how a rival differs" {
     == "Another grammar that fits the examples says it in other words."
   expect describe_doubt(truth, :disputed(:reads(Sentence { subject: dog, verb: :sing })))
     == "A grammar that fits the examples also reads it as “The dog sings.”"
+  expect describe_doubt(truth, :missing(:with_adjective(:case)))
+    == "No example has an adjective on a noun with -n."
+  expect describe_doubt(truth, :missing(:minimal_pair(:plural))) == "No minimal pair shows -ki."
 }
 
 test "a doubt has no rude word, whatever a rival says" {
