@@ -221,13 +221,16 @@ fn find_best(drafts: [Puzzle], max_examples: Size?) -> Int? {
   if drafts[best].is_within(max_examples) { best } else { none }
 }
 
-// This and the drawing use no ports, so nothing but the seed and the limit can affect the pages.
-pub fn make(seed: u64, max_examples: Size? = none) -> Puzzle uses nothing {
-  claim if succeeds { result.seed == seed and not result.tests.is_empty() }
+// This and the drawing use no ports, so nothing but these arguments can affect the pages.
+pub fn make(seed: u64, max_examples: Size? = none, level: Level? = none) -> Puzzle uses nothing {
+  claim if succeeds {
+    result.seed == seed and result.level == level and not result.tests.is_empty()
+  }
+
   claim if succeeds and max_examples is some(limit) { result.examples.size <= limit }
   claim if succeeds { has_no_padding(result) }
 
-  var (tongue, rng) = language.invent(seed, none)
+  var (tongue, rng) = language.invent(seed, level)
   rules = tongue.grammar.rules
   var pool = selection.candidates(edit rng, tongue)
   tests = selection.choose_tests(edit rng, tongue.grammar, pool)
@@ -237,12 +240,15 @@ pub fn make(seed: u64, max_examples: Size? = none) -> Puzzle uses nothing {
   var drafts = List<Puzzle>()
   for count in reverse 1..tests.size + 1 {
     invariant every draft in drafts {
-      draft.seed == seed and not draft.tests.is_empty() and has_no_padding(draft)
+      draft.seed == seed
+        and draft.level == level
+        and not draft.tests.is_empty()
+        and has_no_padding(draft)
     }
 
-    chosen = selection.choose_examples(edit rng, rules, pool, tests[..count])
-    examples = just_enough(rules, chosen, tests[..count], none)
-    draft = pose(seed, tongue, examples, tests, none, is_shortened: count < tests.size)
+    chosen = selection.choose_examples(edit rng, rules, pool, tests[..count], level)
+    examples = just_enough(rules, chosen, tests[..count], level)
+    draft = pose(seed, tongue, examples, tests, level, is_shortened: count < tests.size)
     if draft.tests.is_empty() { continue }
     if not draft.is_shortened and draft.is_within(max_examples) { return draft }
     drafts.push(draft)

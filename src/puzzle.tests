@@ -1,5 +1,6 @@
 import ./grammar { Grammar, Part }
-import ./samples { cat, cats, dog, dogs, sample_grammar }
+import ./referee
+import ./samples { Limit, cat, cats, dog, dogs, sample_grammar, shortened_puzzle }
 import ./sentence { Phrase, Sentence, Vocabulary }
 import ./summary
 
@@ -15,6 +16,7 @@ fn expect_sound(puzzle: Puzzle) {
   for test in puzzle.tests {
     expect parts_in(truth.rules, test).all(part => shown.has(part))
     expect puzzle.examples.all(example => example.sentence != test.sentence)
+    expect referee.objection(puzzle, test.sentence) is none
   }
 
   expect isolated_count(puzzle.examples) == 0
@@ -32,9 +34,34 @@ test "a puzzle poses all six tests, and needs each of its examples" (seed: u64) 
   expect_sound(puzzle)
 }
 
+test "so does each of a seed's graded puzzles" (seed: u64) {
+  puzzle = make(seed, level: each(Level.all))
+  expect puzzle.tests.size == 6 and puzzle.withheld.is_empty()
+  expect_sound(puzzle)
+}
+
+test "a shortened level keeps its language and tests, and withholds each for the first reason" (
+  seed: u64,
+  limit: Limit,
+  level: Level,
+) {
+  set_time_limit(120s)
+  (full, puzzle) = (make(seed, level: level), shortened_puzzle(seed, limit, level))
+  expect puzzle.language == full.language
+  expect Set.of(puzzle.tests + puzzle.withheld.map(each => each.test)) == Set.of(full.tests)
+  expect_sound(puzzle)
+
+  evidence = Evidence(puzzle.examples)
+  for each in puzzle.withheld {
+    ungraded = evidence.doubt(puzzle.language.grammar.rules, each.test)
+    graded = referee.objection(puzzle, each.test.sentence).map(clue => Doubt.missing(clue))
+    expect each.doubt == (ungraded else graded)
+  }
+}
+
 // This tries every meaning, and so doesn't rest on how the claims define a reading.
-test "no grammar that fits has a second meaning for a test's words" (seed: u64) {
-  puzzle = make(seed)
+test "no grammar that fits has a second meaning for a test's words" (seed: u64, level: Level?) {
+  puzzle = make(seed, level: level)
   meanings = puzzle.language.vocabulary.sentences()
   rivals = solver.fitting_grammars(puzzle.examples)
   expect not rivals.is_empty()

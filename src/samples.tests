@@ -1,5 +1,6 @@
 // A small language that's written by hand, and sample puzzles, for the tests of several modules.
 import ./grammar { Grammar, Letters, Part, Rules }
+import ./levels { Level }
 import ./puzzle { Puzzle }
 import ./sentence { Phrase }
 
@@ -40,8 +41,8 @@ pub fn sample_grammar(rules: Rules = plain_rules) -> Grammar {
 pub type Limit = Int where 4 <= it <= 9
 
 // If the limit is too low for this seed, it's raised to the lowest that will do.
-pub fn shortened_puzzle(seed: u64, limit: Limit) -> Puzzle {
-  puzzle.make(seed, limit) catch puzzle.NoFairTest(failure) {
-    puzzle.make(seed, failure.fewest_examples)
+pub fn shortened_puzzle(seed: u64, limit: Limit, level: Level? = none) -> Puzzle {
+  puzzle.make(seed, limit, level) catch puzzle.NoFairTest(failure) {
+    puzzle.make(seed, failure.fewest_examples, level)
   }
 }

@@ -1,10 +1,12 @@
 // Chooses a puzzle's tests, and examples that settle them. These choices only make a puzzle better
 // or worse. Whether a test may be posed is decided in fairness.stet.
 import random { Rng }
+import ./clues
 import ./contrast { easy_changes }
 import ./fairness { Evidence }
 import ./grammar { Grammar, Rules, Shape }
 import ./language { Language }
+import ./levels { Level }
 import ./sentence { Sentence }
 import ./solver { Pair }
 
@@ -104,8 +106,8 @@ fn best_contrast(pool: [Pair], tests: [Pair], examples: [Pair], gain: fn(Pair) -
 }
 
 // Starts from the plainest sentence with an object, and adds contrasts until every part of the
-// tests has been shown.
-fn introduce_parts(rules: Rules, pool: [Pair], tests: [Pair]) -> List<Pair> {
+// tests has been shown, and every clue that they call for has been given.
+fn introduce_parts(rules: Rules, pool: [Pair], tests: [Pair], level: Level?) -> List<Pair> {
   claim every example in result { pool.has(example) }
 
   opener = pool
@@ -114,17 +116,25 @@ fn introduce_parts(rules: Rules, pool: [Pair], tests: [Pair]) -> List<Pair> {
     else panic("there are more sentences than tests")
 
   needed = fairness.parts_of(rules, tests)
+  needed_clues = Set.of(tests.flat_map(test => clues.needed(level, rules, test.sentence))).keys()
   var examples: List<Pair> = [opener]
   loop {
     shown = fairness.word_shapes(rules, examples)
     wanted = needed.filter(part => fairness.missing_sightings(part, shown) > 0)
-    if wanted.is_empty() { return examples }
+    wanted_clues = needed_clues.filter(clue => not clue.is_given(rules, examples))
+    if wanted.is_empty() and wanted_clues.is_empty() { return examples }
 
     missing = wanted.sum(part => fairness.missing_sightings(part, shown))
     next = best_contrast(pool, tests, examples, pair => {
       after: List<Shape> = shown + rules.shapes(pair.sentence)
-      missing - wanted.sum(part => fairness.missing_sightings(part, after))
+      missing
+        - wanted.sum(part => fairness.missing_sightings(part, after))
+        + wanted_clues.count(clue => clue.is_given(rules, copy examples + [copy pair]))
     })
+      else best_contrast(pool, tests, examples, pair => {
+        // Every sentence that would complete a minimal pair is a test, so this starts another pair.
+        wanted_clues.count(clue => pool.any(partner => clue.is_given(rules, [copy pair, partner])))
+      })
 
     examples.push(next else return examples)
   }
@@ -132,10 +142,16 @@ fn introduce_parts(rules: Rules, pool: [Pair], tests: [Pair]) -> List<Pair> {
 
 // Adds contrasts until all the grammars that fit agree on the tests, or no sentence would help.
 // `pool` has the sentences that may be examples, so it mustn't have any test.
-pub fn choose_examples(edit rng: Rng, rules: Rules, pool: [Pair], tests: [Pair]) -> Evidence {
+pub fn choose_examples(
+  edit rng: Rng,
+  rules: Rules,
+  pool: [Pair],
+  tests: [Pair],
+  level: Level?,
+) -> Evidence {
   claim every example in result.examples { pool.has(example) }
 
-  var evidence = Evidence(introduce_parts(rules, pool, tests))
+  var evidence = Evidence(introduce_parts(rules, pool, tests, level))
   loop {
     dissenters =
       evidence.rivals.filter(rival => tests.any(test => solver.dissent(rival, test) is not none))
