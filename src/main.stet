@@ -1,22 +1,68 @@
-// Reads the command line, makes a puzzle and saves its pages.
+// Reads the command line, makes the puzzles and saves their pages.
 import cli
 import io
+import system
 import ./key
-import ./puzzle
+import ./levels { Level }
+import ./puzzle { Puzzle }
 import ./sheet
 
 // Seeds that are chosen at random stay short enough to copy from a printed sheet.
 const random_seed_limit = 1_000_000_000_000
+
+type LevelChoice = easy | medium | hard | all
 
 // Invents a language, and saves a translation puzzle and its key as SVG.
 data Options {
   seed: u64?,           // which puzzle to make (a new one if left out)
   out: cli.File?,       // the folder to save in (this one if left out)
   max_examples: Size?,  // give at most N examples, and withhold the tests that would need more
+  level: LevelChoice?,  // how hard to make it, or all three levels (ungraded if left out)
 }
 
 Options is cli.Cli {
-  seed as "SEED", out as "-o --out FOLDER", max_examples as "--max-examples N"
+  seed as "SEED", out as "-o --out FOLDER", max_examples as "--max-examples N", level as "--level"
+}
+
+table levels_for(choice: LevelChoice?) -> List<Level?> {
+  none          => [none]
+  some(:easy)   => [:easy]
+  some(:medium) => [:medium]
+  some(:hard)   => [:hard]
+  some(:all)    => [:easy, :medium, :hard]
+}
+
+// The limit leaves these levels without a test, and `fewest_examples` would do for all of them.
+data LimitTooLow { refused: List<Level?>, fewest_examples: Size }
+
+fn make_each(seed: u64, max_examples: Size?, wanted: [Level?]) -> List<Puzzle> {
+  var puzzles = List<Puzzle>(), refused = List<Level?>(), fewest_examples: Size = 0
+  for level in wanted {
+    made = puzzle.make(seed, max_examples, level) catch puzzle.NoFairTest(failure) {
+      refused.push(level)
+      fewest_examples = max(fewest_examples, failure.fewest_examples)
+      continue
+    }
+
+    puzzles.push(made)
+  }
+
+  if not refused.is_empty() { fail LimitTooLow { refused, fewest_examples } }
+  puzzles
+}
+
+// Different puzzles get different names, so a sheet is never left beside another one's key.
+fn file_name(made: Puzzle, max_examples: Size?) -> Text {
+  var name = "puzzle-{made.seed}"
+  if made.level is some(level) { name.add("-{level.name}") }
+  if max_examples is some(limit) { name.add("-max{limit}") }
+  name
+}
+
+// Begins a message about the puzzles at these levels.
+fn prefix(about: [Level?]) -> LogLine {
+  names = about.filter_map(level => level?.name).join(", ")
+  if names.is_empty() { "decode:" } else { "decode: {system.unquoted_line(names)}:" }
 }
 
 fn run(options: Options) {
@@ -24,26 +70,24 @@ fn run(options: Options) {
   claim before io.save(_, _) { Console.print never called }
 
   seed = options.seed else u64(Random.below(random_seed_limit))
-  made = puzzle.make(seed, options.max_examples)
-
-  // Different puzzles get different names, so a sheet is never left beside another one's key.
-  name = if options.max_examples is some(limit) {
-    "puzzle-{seed}-max{limit}"
-  } else {
-    "puzzle-{seed}"
-  }
+  puzzles = make_each(seed, options.max_examples, levels_for(options.level))
 
   folder: Path = options.out?.path() else "."
-  sheet_path: Path = "{folder}/{name}.svg"
-  key_path: Path = "{folder}/{name}-key.svg"
   io.make_folders(folder)
-  io.save(sheet_path, sheet.draw(made))
-  io.save(key_path, key.draw(made))
+  var saved = List<Path>()
+  for made in puzzles {
+    name = file_name(made, options.max_examples)
+    sheet_path: Path = "{folder}/{name}.svg"
+    key_path: Path = "{folder}/{name}-key.svg"
+    io.save(sheet_path, sheet.draw(made))
+    io.save(key_path, key.draw(made))
+    saved.append([sheet_path, key_path])
+  }
 
-  Console.print("{sheet_path}")
-  Console.print("{key_path}")
-  if not made.withheld.is_empty() {
-    Log.line("decode: withheld {made.withheld.size} of the tests; the key says why")
+  for path in saved { Console.print("{path}") }
+  for made in puzzles {
+    if made.withheld.is_empty() { continue }
+    Log.line("{prefix([made.level])} withheld {made.withheld.size} of the tests; the key says why")
   }
 }
 
@@ -51,9 +95,9 @@ fn main() -> u8 {
   options = cli.read<Options>("decode") catch e { return cli.report(e) }
   run(options) catch e {
     return match e {
-      puzzle.NoFairTest(failure) => io.report(
+      LimitTooLow(failure) => io.report(
         1,
-        "decode: every test would be withheld; this seed needs --max-examples {failure.fewest_examples} or more",
+        "{prefix(failure.refused)} every test would be withheld; this seed needs --max-examples {failure.fewest_examples} or more",
       )
       io.Error(reason) => io.report(3, "decode: {reason}")
     }

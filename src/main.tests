@@ -118,3 +118,74 @@ test "a folder that can't be made is reported" with scenarios {
     expect result.exit_code == 3 and result.stdout == "" and result.stderr.contains("taken")
   })
 }
+
+test "a level's pages are named and headed with it" with scenarios {
+  with_tool(() => {
+    (arguments, name, heading) = each(
+      ("12 --level easy", "./puzzle-12-easy", "Seed 12, easy"),
+      ("1 --level medium -o club", "club/puzzle-1-medium", "Seed 1, medium"),
+      (
+        "18446744073709551615 --level hard",
+        "./puzzle-18446744073709551615-hard",
+        "Seed 18446744073709551615, hard",
+      ),
+      ("579", "./puzzle-579", "Seed 579"),
+    )
+
+    expect run_command(arguments) == CommandResult { stdout: "{name}.svg\n{name}-key.svg\n" }
+    expect saved_pages(arguments).all(svg => drawings.top_of(svg).has(heading))
+  })
+}
+
+test "all three levels at once are the same as three runs" with scenarios {
+  set_time_limit(120s)
+  with_tool(() => {
+    (arguments, start, end) = each(
+      ("12", "./puzzle-12", ""),
+      ("6 --max-examples 40 -o club", "club/puzzle-6", "-max40"),
+      ("12 --max-examples 6", "./puzzle-12", "-max6"),
+    )
+
+    names = ["easy", "medium", "hard"].flat_map(level => [
+      "{start}-{level}{end}.svg",
+      "{start}-{level}{end}-key.svg",
+    ])
+    together = run_command("{arguments} --level all")
+    expect together.exit_code == 0 and together.stdout == "{names.join("\n")}\n"
+
+    pages = names.filter_map(name => read_file(name.trim_prefix("./")))
+    expect pages == Level.all.flat_map(level => saved_pages("{arguments} --level {level.name}"))
+  })
+}
+
+test "any other level is refused" with scenarios {
+  with_tool(() => {
+    result = run_command("12 --level {each("expert", "Easy", "e", "easy,hard", "")}")
+    expect result.exit_code == 2 and result.stdout == "" and result.stderr.contains("level")
+  })
+}
+
+test "a message about withheld tests names its level" with scenarios {
+  with_tool(() => {
+    expect run_command("12 --level all --max-examples 6").stderr.lines() == [
+      "decode: easy: withheld 5 of the tests; the key says why",
+      "decode: medium: withheld 4 of the tests; the key says why",
+      "decode: hard: withheld 4 of the tests; the key says why",
+    ]
+  })
+}
+
+// Seed 12 needs three examples at easy and at hard, and four at medium.
+test "nothing is saved if any level has no test, and the suggestion suits all three"
+    with scenarios {
+  set_time_limit(120s)
+  with_tool(() => {
+    (limit, refused) = each((1, "easy, medium, hard"), (3, "medium"))
+    expect run_command("12 --level all --max-examples {limit}") == CommandResult {
+      exit_code: 1,
+      stderr: "decode: {refused}: every test would be withheld; this seed needs --max-examples 4 or more\n",
+    }
+
+    expect Level.all.all(level => read_file("puzzle-12-{level.name}-max{limit}.svg") is none)
+  })
+}

@@ -126,7 +126,8 @@ pub fn Page.new(shown: Puzzle, title: Str) -> Page {
   page.band(shown.seed)
   page.y += 6
   page.line(:title, title)
-  page.text(:note, right, page.y, "Seed {shown.seed}", :end)
+  grade: Text = if shown.level is some(level) { ", {level.name}" } else { "" }
+  page.text(:note, right, page.y, "Seed {shown.seed}{grade}", :end)
   if shown.is_shortened {
     page.text(:note, right, page.y - 16, "Shortened to {shown.examples.size} examples", :end)
   }

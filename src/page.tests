@@ -1,5 +1,6 @@
 import ./drawings { height_of, top_of, view_of, width_of, written_on }
 import ./key
+import ./levels { Level }
 import ./rudeness { rude_words_on }
 import ./samples { Limit, shortened_puzzle }
 import ./sheet
@@ -20,15 +21,19 @@ test "a page is A4 however much is on it, and shows all of it with a margin" (li
   expect (view_width * 1123 - view_height * 794).abs() < 1123
 }
 
-test "the numbers at the top of either page make that same puzzle again" (seed: u64, limit: Limit) {
+test "the numbers at the top of either page make that same puzzle again" (
+  seed: u64,
+  limit: Limit,
+  level: Level?,
+) {
   set_time_limit(120s)
-  made = shortened_puzzle(seed, limit)
-  numbers = [sheet.draw(made), key.draw(made)].map(
-    svg => top_of(svg).join(" ").words().filter_map(word => word.to_u64())
-  )
-
-  expect numbers[0] == numbers[1]
-  expect puzzle.make(numbers[0][0], numbers[0].get(1).map(count => Size(count))) == made
+  made = shortened_puzzle(seed, limit, level)
+  tops = [sheet.draw(made), key.draw(made)].map(svg => top_of(svg).join(" ").replace(",", ""))
+  numbers = tops.map(top => top.words().filter_map(word => word.to_u64()))
+  named = tops.map(top => top.words().filter_map(word => Level.from_name(word)))
+  expect numbers[0] == numbers[1] and named[0] == named[1]
+  expect puzzle.make(numbers[0][0], numbers[0].get(1).map(count => Size(count)), named[0].first())
+    == made
 }
 
 fn expect_polite_pages(made: Puzzle) {
@@ -45,7 +50,7 @@ test "a key whose rival could spell a rude word is polite" {
   expect_polite_pages(puzzle.make(seed, limit))
 }
 
-test "nothing on either page is rude" (seed: u64, limit: Limit) {
+test "nothing on either page is rude" (seed: u64, limit: Limit, level: Level?) {
   set_time_limit(120s)
-  expect_polite_pages(shortened_puzzle(seed, limit))
+  expect_polite_pages(shortened_puzzle(seed, limit, level))
 }

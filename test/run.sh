@@ -6,6 +6,8 @@ set -eu
 for seed in 0 114 18446744073709551615; do
   "$PROGRAM" "$seed" -o first > /dev/null
   "$PROGRAM" "$seed" -o second > /dev/null
+  "$PROGRAM" "$seed" --level all -o first > /dev/null
+  for level in easy medium hard; do "$PROGRAM" "$seed" --level "$level" -o second > /dev/null; done
 done
 diff -r first second
 
@@ -27,6 +29,14 @@ test ! -e refused
 limit=$(sed -n 's/.*--max-examples \([0-9]*\) or more$/\1/p' err)
 "$PROGRAM" 86 --max-examples "$limit" -o short > /dev/null 2>&1
 grep -q 'Withheld from the sheet' "short/puzzle-86-max$limit-key.svg"
+
+# With all three levels, it's the smallest that works.
+"$PROGRAM" 86 --level all --max-examples 0 -o refused 2> err && exit 1
+limit=$(sed -n 's/.*--max-examples \([0-9]*\) or more$/\1/p' err)
+"$PROGRAM" 86 --level all --max-examples "$((limit - 1))" -o refused 2> /dev/null && exit 1
+test ! -e refused
+"$PROGRAM" 86 --level all --max-examples "$limit" -o graded > /dev/null 2>&1
+test "$(ls graded | wc -l)" = 6
 
 # Both pages are saved even if nobody reads their names, as in `decode 12 | true`.
 python3 -c '
