@@ -212,3 +212,9 @@ test "a withheld test is split into labeled parts" {
   expect tiles.join(" ").contains("redes ra gonem bo ra fegi po tike")
   expect labels.join(" ").contains("tiny PL tiger NOM PL scare PST cat")
 }
+
+test "an easy key doesn't mention adjectives" {
+  made = puzzle.make(12, each(none, some(6)), :easy)
+  expect not draw(made).lower_ascii().contains("adjective")
+  expect_true_key(made)
+}

@@ -37,11 +37,17 @@ pub fn headword(truth: Grammar, part: Part) -> Text {
   if part is :ending(_) { "-{letters}" } else { letters }
 }
 
-fn ending(truth: Grammar, which: Ending) -> Text { headword(truth, :ending(which)) }
+// Returns none if the grammar was worked out from examples that don't show the ending.
+fn ending(speaker: Grammar, which: Ending) -> Text? { "-{try speaker.lexicon.get(:ending(which))}" }
 
-fn describe_case(truth: Grammar) -> Text {
-  case = ending(truth, :case)
-  match truth.rules.case {
+fn describe_order(speaker: Grammar) -> Text {
+  order = speaker.rules.order.slots.map(slot => copy slot.name).join(", then ")
+  "The word order is {order}."
+}
+
+fn describe_case(speaker: Grammar) -> Text? {
+  case = try ending(speaker, :case)
+  match speaker.rules.case {
     :accusative =>
       "The object, the one that something is done to, takes {case} (the accusative case)."
     :nominative =>
@@ -50,49 +56,61 @@ fn describe_case(truth: Grammar) -> Text {
   }
 }
 
-fn describe_plural(truth: Grammar) -> Text {
-  side = if truth.rules.plural_precedes_case { "before" } else { "after" }
-  "A plural noun takes {ending(truth, :plural)}, which comes {side} {ending(truth, :case)} in a word that has both."
+fn describe_plural(speaker: Grammar) -> Text? {
+  side = if speaker.rules.plural_precedes_case { "before" } else { "after" }
+  "A plural noun takes {try ending(speaker, :plural)}, which comes {side} {try ending(speaker, :case)} in a word that has both."
 }
 
-fn describe_adjectives(truth: Grammar) -> Text {
-  side = if truth.rules.adjective_precedes_noun { "before" } else { "after" }
-  agreement: Text = match truth.rules.adjective_agreement {
+fn describe_adjectives(speaker: Grammar) -> Text? {
+  side = if speaker.rules.adjective_precedes_noun { "before" } else { "after" }
+  agreement: Text = match speaker.rules.adjective_agreement {
     :bare => "never takes an ending"
-    :number => "repeats the noun’s {ending(truth, :plural)}, but not its {ending(truth, :case)}"
+    :number =>
+      "repeats the noun’s {try ending(speaker, :plural)}, but not its {try ending(speaker, :case)}"
     :number_and_case => "repeats all of the noun’s endings"
   }
 
   "An adjective comes {side} its noun, and {agreement}."
 }
 
-fn describe_tenses(truth: Grammar) -> Text {
-  present: Text = if truth.rules.marks_present {
-    ending(truth, :tense(:present))
+fn describe_tenses(speaker: Grammar) -> Text? {
+  present: Text = if speaker.rules.marks_present {
+    try ending(speaker, :tense(:present))
   } else {
     "no tense ending"
   }
 
-  "A verb takes {ending(truth, :tense(:past))} in the past, {present} in the present and {ending(truth, :tense(:future))} in the future."
+  "A verb takes {try ending(speaker, :tense(:past))} in the past, {present} in the present and {try ending(speaker, :tense(:future))} in the future."
+}
+
+fn describe_agreement(speaker: Grammar) -> Text? {
+  agreement = speaker.rules.verb_agreement
+  target = try agreement.target
+  whose = if target == :either { "subject or object" } else { target.name }
+  side = if agreement.precedes_tense { "before" } else { "after" }
+  "A verb agrees with a plural {whose} by taking {try ending(speaker, :agreement)}, which comes {side} any tense ending."
+}
+
+type Topic = order | case | plural | adjectives | tenses | agreement
+
+// Returns none if the grammar has no such rule, or doesn't spell an ending that it would name.
+fn describe(speaker: Grammar, topic: Topic) -> Text? {
+  match topic {
+    :order => describe_order(speaker)
+    :case => describe_case(speaker)
+    :plural => describe_plural(speaker)
+    :adjectives => describe_adjectives(speaker)
+    :tenses => describe_tenses(speaker)
+    :agreement => describe_agreement(speaker)
+  }
 }
 
 pub fn describe_rules(truth: Grammar) -> List<Text> {
-  order = truth.rules.order.slots.map(slot => copy slot.name).join(", then ")
-  var lines: List<Text> = [
-    "The word order is {order}.",
-    describe_case(truth),
-    describe_plural(truth),
-    describe_adjectives(truth),
-    describe_tenses(truth),
-  ]
-
-  agreement = truth.rules.verb_agreement
-  if agreement.target is some(target) {
-    whose = if target == :either { "subject or object" } else { target.name }
-    side = if agreement.precedes_tense { "before" } else { "after" }
-    lines.push(
-      "A verb agrees with a plural {whose} by taking {ending(truth, :agreement)}, which comes {side} any tense ending."
-    )
+  has_adjectives = truth.lexicon.any((part, _) => part is :adjective(_))
+  var lines = List<Text>()
+  for topic in Topic.all {
+    if topic == :adjectives and not has_adjectives { continue }
+    lines.push(describe(truth, topic) else continue)
   }
 
   lines
@@ -101,7 +119,7 @@ pub fn describe_rules(truth: Grammar) -> List<Text> {
 pub fn describe_doubt(truth: Grammar, doubt: Doubt) -> Text {
   match doubt {
     :too_little_shown(:ending(which)) =>
-      "The examples don’t show {ending(truth, which)} on two different stems."
+      "The examples don’t show {headword(truth, :ending(which))} on two different stems."
     :too_little_shown(stem) => "No example has the word for “{label(truth.rules.case, stem)}”."
     :disputed(:cannot_say) =>
       "Another grammar that fits the examples would need an ending that they don’t show."
@@ -111,7 +129,7 @@ pub fn describe_doubt(truth: Grammar, doubt: Doubt) -> Text {
     :disputed(:reads(other)) =>
       "A grammar that fits the examples also reads it as “{other.english()}”"
     :missing(:with_adjective(which)) =>
-      "No example has an adjective on a noun with {ending(truth, which)}."
-    :missing(:minimal_pair(which)) => "No minimal pair shows {ending(truth, which)}."
+      "No example has an adjective on a noun with {headword(truth, :ending(which))}."
+    :missing(:minimal_pair(which)) => "No minimal pair shows {headword(truth, :ending(which))}."
   }
 }
