@@ -1,4 +1,5 @@
 // Draws the answer key, which splits each word into labeled parts.
+import ./fairness { Evidence }
 import ./grammar { Grammar, Part }
 import ./page { Page, left, letter_width, right }
 import ./puzzle { Puzzle }
@@ -57,6 +58,16 @@ fn draw_sentence(edit key: Page, truth: Grammar, marker: Str?, sentence: Sentenc
   key.y += row_height
 }
 
+fn draw_rules(edit key: Page, shown: Puzzle) {
+  evidence: Evidence? = if shown.level is none { none } else { Evidence(shown.examples) }
+  rules = summary.describe_rules(shown.language.grammar, evidence)
+  key.heading("How it works")
+  for rule in rules { key.line(:body, rule) }
+  if rules.any(rule => rule.ends_with(summary.star)) {
+    key.line(:note, "* The examples don’t settle all of this.")
+  }
+}
+
 fn draw_dictionary(edit key: Page, truth: Grammar) {
   columns = 4
   line_height = 19
@@ -94,8 +105,7 @@ pub fn draw(shown: Puzzle) -> Text uses nothing {
     draw_sentence(edit key, truth, question.letter, question.answer.sentence)
   }
 
-  key.heading("How it works")
-  for rule in summary.describe_rules(truth) { key.line(:body, rule) }
+  draw_rules(edit key, shown)
   draw_dictionary(edit key, truth)
 
   key.heading("Examples")

@@ -1,7 +1,9 @@
 import ./drawings { Written, painted_on, under_heading, written_on }
-import ./grammar { Case, Rules }
+import ./grammar { Case, Ending, Rules }
+import ./levels { Level }
 import ./samples { Limit, sample_grammar, shortened_puzzle }
 import ./sentence { Phrase }
+import ./solver
 import ./student { Student }
 
 data Row {
@@ -103,6 +105,30 @@ fn names_of(case: Case, part: Part) -> (Text, Text) {
   }
 }
 
+// Writes out the rules of each grammar that fits, with a "q", which no language has, for each
+// ending that the examples don't show. The key's line has a star unless they all have it.
+fn expected_rules(made: Puzzle) -> List<Text> {
+  lines = summary.describe_rules(made.language.grammar)
+  if made.level is none { return lines }
+
+  endings: List<Ending> = [
+    :plural,
+    :case,
+    :tense(:past),
+    :tense(:present),
+    :tense(:future),
+    :agreement,
+  ]
+  var rivals = solver.fitting_grammars(made.examples)
+  for edit rival in rivals {
+    rival.lexicon[:adjective(:big)] = "q"
+    for ending in endings { _ = rival.lexicon.get_or_insert(:ending(ending), "q") }
+  }
+
+  keys = rivals.map(rival => summary.describe_rules(rival))
+  lines.map(line => if keys.all(other => other.has(line)) { line } else { "{line} *" })
+}
+
 fn expect_true_key(made: Puzzle) {
   svg = draw(made)
   truth = made.language.grammar
@@ -113,11 +139,15 @@ fn expect_true_key(made: Puzzle) {
 
   rules = under_heading(svg, "How it works").filter(piece => piece.font_size == 14)
   reader = Student {
-    rules: rules.map(piece => piece.words),
+    rules: rules.map(piece => copy piece.words.trim_suffix(" *")),
     stems: Map.of(dictionary, ((headword, meaning)) => (meaning, headword)),
   }
 
-  expect reader.rules == summary.describe_rules(truth)
+  expect rules.map(piece => piece.words) == expected_rules(made)
+
+  after_rules = under_heading(svg, "How it works")[rules.size].words
+  expect (after_rules == "* The examples don’t settle all of this.")
+    == rules.any(piece => piece.words.ends_with("*"))
 
   var rows = made.questions().map(question => (read_row(svg, question.letter), question.answer))
   for at, example in made.examples { rows.push((read_row(svg, "{at + 1}"), example)) }
@@ -217,4 +247,13 @@ test "an easy key doesn't mention adjectives" {
   made = puzzle.make(12, each(none, some(6)), :easy)
   expect not draw(made).lower_ascii().contains("adjective")
   expect_true_key(made)
+}
+
+test "a graded key is true too, and stars just the rules that a rival would put differently" (
+  seed: u64,
+  level: Level,
+  limit: Limit?,
+) {
+  set_time_limit(120s)
+  expect_true_key(shortened_puzzle(seed, limit, level))
 }

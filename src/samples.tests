@@ -41,7 +41,7 @@ pub fn sample_grammar(rules: Rules = plain_rules) -> Grammar {
 pub type Limit = Int where 4 <= it <= 9
 
 // If the limit is too low for this seed, it's raised to the lowest that will do.
-pub fn shortened_puzzle(seed: u64, limit: Limit, level: Level? = none) -> Puzzle {
+pub fn shortened_puzzle(seed: u64, limit: Limit?, level: Level? = none) -> Puzzle {
   puzzle.make(seed, limit, level) catch puzzle.NoFairTest(failure) {
     puzzle.make(seed, failure.fewest_examples, level)
   }

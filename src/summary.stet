@@ -1,5 +1,5 @@
 // Describes a grammar, its parts and the doubts about a test, in plain English for the key.
-import ./fairness { Doubt }
+import ./fairness { Doubt, Evidence }
 import ./grammar { Case, Ending, Grammar, Part }
 
 // Returns an ending's usual abbreviation among linguists, and what that stands for.
@@ -105,12 +105,23 @@ fn describe(speaker: Grammar, topic: Topic) -> Text? {
   }
 }
 
-pub fn describe_rules(truth: Grammar) -> List<Text> {
+// A rival that doesn't spell one of the line's endings counts as differing, since it would fit with
+// any spelling.
+fn is_unsettled(evidence: Evidence, topic: Topic, line: Text) -> Bool {
+  evidence.rivals.any(rival => describe(rival, topic) != line)
+}
+
+pub const star = " *"
+
+// If there's evidence, the rules that it doesn't settle end in a star.
+pub fn describe_rules(truth: Grammar, evidence: Evidence? = none) -> List<Text> {
   has_adjectives = truth.lexicon.any((part, _) => part is :adjective(_))
   var lines = List<Text>()
   for topic in Topic.all {
     if topic == :adjectives and not has_adjectives { continue }
-    lines.push(describe(truth, topic) else continue)
+    var line = describe(truth, topic) else continue
+    if evidence is some(known) and is_unsettled(known, topic, line) { line.add(star) }
+    lines.push(line)
   }
 
   lines

@@ -1,7 +1,8 @@
 import ./grammar { Rules }
 import ./rudeness { listed_pieces, rude_words_in }
-import ./samples { dog, plain_rules, sample_grammar }
+import ./samples { cat, cats, dog, dogs, plain_rules, sample_grammar }
 import ./sentence { Phrase, Sentence, Tense }
+import ./solver { Pair }
 import ./student { Student }
 
 test "a plain grammar is described" {
@@ -109,4 +110,38 @@ test "a doubt has no rude word, whatever a rival says" {
   rude = "mi{each(listed_pieces.words().list())}o"
   words: List<Text> = each([rude, "lalo"], ["lalo", rude])
   expect rude_words_in(describe_doubt(sample_grammar(), :disputed(:says(words)))) == []
+}
+
+// Returns the first two words of each rule that these examples leave starred.
+fn starred(sentences: [Sentence]) -> List<Text> {
+  truth = sample_grammar()
+  examples = sentences.map(sentence => Pair {
+    sentence,
+    words: truth.translate(sentence) else panic("it has every part"),
+  })
+
+  describe_rules(truth, Evidence(examples))
+    .filter(line => line.ends_with(". *"))
+    .map(line => line.words().list()[..2].join(" "))
+}
+
+test "a rule keeps its star until the examples settle all of it" {
+  var sentences: List<Sentence> = [
+    Sentence { subject: cat, verb: :sing },
+    Sentence { subject: dogs, verb: :sing },
+    Sentence { subject: cats, verb: :see, object: dog },
+    Sentence { subject: dog, verb: :see, tense: :past, object: cat },
+  ]
+
+  expect starred(sentences) == ["A plural", "An adjective", "A verb"]
+
+  // Every rival has a future ending, but until now it could have had any spelling.
+  sentences.push(Sentence { subject: cat, verb: :sing, tense: :future })
+  expect starred(sentences) == ["A plural", "An adjective"]
+
+  sentences.push(Sentence { subject: Phrase { ..cat, adjective: :big }, verb: :see, object: dogs })
+  expect starred(sentences) == ["An adjective"]
+
+  sentences.push(Sentence { subject: cat, verb: :see, object: Phrase { ..dogs, adjective: :big } })
+  expect starred(sentences) == []
 }
