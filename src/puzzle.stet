@@ -1,7 +1,8 @@
 // Puts a puzzle together from a seed, with just enough examples and only fair tests.
+import ./clues
 import ./contrast
 import ./fairness { Doubt, Evidence }
-import ./grammar { Grammar, Rules }
+import ./grammar { Ending, Grammar, Rules }
 import ./language { Language }
 import ./levels { Level }
 import ./selection
@@ -294,4 +295,13 @@ pub fn Puzzle.questions(self) -> List<Question> {
   }
 
   questions
+}
+
+// Returns the positions of the two examples to compare for this ending, or none if no test uses it.
+pub fn Puzzle.hint(self, ending: Ending) -> (Int, Int)? {
+  require @level == :easy
+
+  rules = @language.grammar.rules
+  is_used = @tests.any(test => rules.shapes(test.sentence).any(word => word.has(:ending(ending))))
+  if is_used { clues.find_minimal_pair(@examples, ending) } else { none }
 }

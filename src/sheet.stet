@@ -1,4 +1,5 @@
 // Draws the sheet that a solver is handed.
+import ./grammar { Ending }
 import ./page { Page, left, letter_width, right }
 import ./puzzle { Direction, Puzzle }
 
@@ -39,6 +40,31 @@ fn draw_questions(edit sheet: Page, shown: Puzzle, direction: Direction) {
   }
 }
 
+fn draw_advice(edit sheet: Page, name: Str) {
+  sheet.line(
+    :note,
+    "Stuck? Find two examples that are nearly the same in English, and see what changes in {name}.",
+  )
+  sheet.line(
+    :note,
+    "An ending can show how many, when, or who does what to whom. Watch the order of the words and the endings.",
+  )
+}
+
+const hint_topics: List<(Ending, Text)> = [
+  (:case, "who does what to whom"),
+  (:plural, "the plural"),
+  (:tense(:past), "the past"),
+  (:tense(:future), "the future"),
+]
+
+fn draw_hints(edit sheet: Page, shown: Puzzle) {
+  for (ending, topic) in hint_topics {
+    (first, second) = shown.hint(ending) else continue
+    sheet.line(:note, "Compare {first + 1} and {second + 1} to see {topic}.")
+  }
+}
+
 fn draw_scratch_space(edit sheet: Page) {
   gap = 16
   if sheet.room() < gap + question_height { return }
@@ -64,14 +90,7 @@ pub fn draw(shown: Puzzle) -> Text uses nothing {
   for direction in Direction.all { draw_questions(edit sheet, shown, direction) }
 
   sheet.y += 12
-  sheet.line(
-    :note,
-    "Stuck? Find two examples that are nearly the same in English, and see what changes in {name}.",
-  )
-  sheet.line(
-    :note,
-    "An ending can show how many, when, or who does what to whom. Watch the order of the words and the endings.",
-  )
+  if shown.level == :easy { draw_hints(edit sheet, shown) } else { draw_advice(edit sheet, name) }
   draw_scratch_space(edit sheet)
   sheet.svg()
 }

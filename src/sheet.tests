@@ -1,11 +1,17 @@
 import ./drawings { after_marker, height_of, under_heading, view_of, written_on }
+import ./levels { Level }
+import ./referee
+import ./samples { Limit, shortened_puzzle }
 
 fn words_under(svg: Str, heading: Str) -> List<Text> {
   under_heading(svg, heading).map(piece => piece.words)
 }
 
-test "the sheet shows both sides of each example, and one side of each test" (seed: u64) {
-  made = puzzle.make(seed)
+test "the sheet shows both sides of each example, and one side of each test" (
+  seed: u64,
+  level: Level?,
+) {
+  made = puzzle.make(seed, level: level)
   svg = draw(made)
   expect height_of(svg) == 1123 and view_of(svg) == (794, 1123)
   for at, example in made.examples {
@@ -69,4 +75,40 @@ test "seed 12 makes the sheet that it always has" {
       "An ending can show how many, when, or who does what to whom. Watch the order of the words and the endings.",
       "Words and endings that you’ve worked out",
     ].join(" | ")
+}
+
+// Returns the small print under the tests.
+fn advice_on(svg: Str) -> List<Text> {
+  written_on(svg).map(piece => piece.words).filter(words => {
+    ["Compare", "Stuck?", "An ending"].any(start => words.starts_with(start))
+  })
+}
+
+test "an easy sheet names the first minimal pair for each ending that a posed test uses" (
+  seed: u64,
+  limit: Limit?,
+) {
+  set_time_limit(120s)
+  made = shortened_puzzle(seed, limit, :easy)
+  asked = made.tests.map(test => test.sentence)
+  topics: List<(Ending, Text, Bool)> = [
+    (:case, "who does what to whom", asked.any(test => test.object is not none)),
+    (
+      :plural,
+      "the plural",
+      asked.any(test => test.subject.is_plural or test.object?.is_plural == true),
+    ),
+    (:tense(:past), "the past", asked.any(test => test.tense == :past)),
+    (:tense(:future), "the future", asked.any(test => test.tense == :future)),
+  ]
+
+  expect advice_on(draw(made)) == topics.filter(topic => topic.2).map(((ending, words, _)) => {
+    (first, second) = referee.minimal_pairs(made, ending).min() else panic("there's no pair")
+    "Compare {first} and {second} to see {words}."
+  })
+}
+
+test "the other levels keep the general advice" {
+  advice = advice_on(draw(puzzle.make(12, level: each(Level.medium, :hard))))
+  expect advice.map(line => copy line[..6]) == ["Stuck?", "An end"]
 }
