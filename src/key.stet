@@ -1,6 +1,7 @@
 // Draws the answer key, which splits each word into labeled parts.
 import ./fairness { Evidence }
 import ./grammar { Grammar, Part }
+import ./levels { Level }
 import ./page { Page, left, letter_width, right }
 import ./puzzle { Puzzle }
 import ./sentence { Sentence }
@@ -25,11 +26,13 @@ table color_of(part: Part) -> Str {
 
 // Draws one word as a run of touching tiles, and returns where it ends.
 fn draw_word(edit key: Page, truth: Grammar, parts: [Part], start: Int) -> Int {
+  // Both kinds of agreement give a sentence up to seven endings, which would run into its English.
+  padding = if Level.hard.allows(truth.rules) { 6 } else { 8 }
   var x = start
   for part in parts {
     letters = truth.lexicon.get(part) else panic("a language spells every part that it uses")
     label = summary.label(truth.rules.case, part)
-    width = max(letters.size * letter_width + 8, label.size * 7 + 8)
+    width = max(letters.size * letter_width, label.size * 7) + padding
     key.box(x, key.y + 3, width, 20, color_of(part))
     key.text(:foreign, x + width / 2, key.y + 18, letters, :middle)
     key.text(:label, x + width / 2, key.y + 34, label, :middle)

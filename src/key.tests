@@ -216,6 +216,29 @@ test "the longest sentence is labeled in order, and stops short of its English" 
   expect written_on(key.svg()).all(piece => piece.font_size != 15 or piece.x + 20 < english_left)
 }
 
+test "so does a hard language's, which has one more ending" {
+  var truth = sample_grammar(Rules {
+    ..samples.plain_rules,
+    adjective_agreement: :number_and_case,
+    verb_agreement: :either_after_tense,
+  })
+
+  for part in truth.lexicon.keys() {
+    truth.lexicon[part] = if part is :ending(_) { "kan" } else { "lomir" }
+  }
+
+  var key = Page(puzzle.make(1), "Test")
+  object = Phrase { ..samples.dogs, adjective: :big }
+  draw_sentence(edit key, truth, "A", Sentence {
+    subject: samples.cats,
+    verb: :see,
+    tense: :future,
+    object,
+  })
+
+  expect read_row(key.svg(), "A").labels.join(" ") == "cat PL big PL ACC dog PL ACC see FUT AGR"
+}
+
 test "the key says why each withheld test was withheld" {
   made = puzzle.make(1, 5)
   expect made.withheld.size == 5
