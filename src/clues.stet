@@ -48,6 +48,19 @@ pub fn is_minimal_pair(a: Sentence, b: Sentence, ending: Ending) -> Bool {
 
 // Returns the positions of the minimal pair with the lowest first one, and then the lowest second.
 pub fn find_minimal_pair(examples: [Pair], ending: Ending) -> (Int, Int)? {
+  claim if result is some((first, second)) {
+    0 <= first < second < examples.size
+      and is_minimal_pair(examples[first].sentence, examples[second].sentence, ending)
+  }
+
+  claim every a in 0..examples.size {
+    every b in 0..examples.size {
+      if is_minimal_pair(examples[a].sentence, examples[b].sentence, ending) {
+        result is some((first, second)) and (first < a or (first == a and second <= b))
+      }
+    }
+  }
+
   for first in 0..examples.size {
     for second in first + 1..examples.size {
       if is_minimal_pair(examples[first].sentence, examples[second].sentence, ending) {
@@ -60,6 +73,8 @@ pub fn find_minimal_pair(examples: [Pair], ending: Ending) -> (Int, Int)? {
 }
 
 pub fn Clue.is_given(self, rules: Rules, examples: [Pair]) -> Bool {
+  claim result == @is_in(rules, examples)
+
   match self {
     :with_adjective(ending) => examples.any(example => {
       rules.nouns_with_adjectives(example.sentence).any(noun => noun.has(:ending(ending)))
@@ -69,6 +84,10 @@ pub fn Clue.is_given(self, rules: Rules, examples: [Pair]) -> Bool {
 }
 
 fn endings_in(words: [Shape]) -> List<Ending> {
+  claim every ending: Ending {
+    result.has(ending) == any word in words { word.has(:ending(ending)) }
+  }
+
   var endings = List<Ending>()
   for word in words {
     for part in word {
@@ -81,6 +100,8 @@ fn endings_in(words: [Shape]) -> List<Ending> {
 
 // Returns the clues that a test calls for, in the order of its endings.
 pub fn needed(level: Level?, rules: Rules, test: Sentence) -> List<Clue> {
+  claim every clue: Clue { result.has(clue) == clue.is_needed(level, rules, test) }
+
   if level is none { return [] }
 
   var wanted =
@@ -93,5 +114,15 @@ pub fn needed(level: Level?, rules: Rules, test: Sentence) -> List<Clue> {
 }
 
 pub fn first_missing(level: Level?, rules: Rules, examples: [Pair], test: Sentence) -> Clue? {
+  claim if result is some(clue) {
+    clue.is_needed(level, rules, test) and not clue.is_in(rules, examples)
+  }
+
+  claim if result is none {
+    every clue: Clue {
+      if clue.is_needed(level, rules, test) { clue.is_in(rules, examples) }
+    }
+  }
+
   needed(level, rules, test).first_where(clue => not clue.is_given(rules, examples))
 }

@@ -177,6 +177,10 @@ pub spec fn Rules.has_with_adjective(self, sentence: Sentence, ending: Ending) -
 // Returns those of the sentence's words that are nouns with an adjective, in the order they're
 // said.
 pub fn Rules.nouns_with_adjectives(self, sentence: Sentence) -> List<Shape> {
+  claim every ending: Ending {
+    @has_with_adjective(sentence, ending) == any noun in result { noun.has(:ending(ending)) }
+  }
+
   var nouns = List<Shape>()
   for slot in @order.slots {
     if slot == :subject and sentence.subject.adjective is not none {
