@@ -1,5 +1,6 @@
 // What a graded puzzle's examples have to show so that nobody needs to guess. A solver doesn't know
 // the repertoire, so it isn't enough that all of its grammars agree.
+import ./contrast
 import ./grammar { Ending, Rules, Shape }
 import ./levels { Level }
 import ./sentence { Phrase, Sentence }
@@ -34,6 +35,9 @@ fn in_other_number(phrase: Phrase) -> Phrase {
 }
 
 pub fn is_minimal_pair(a: Sentence, b: Sentence, ending: Ending) -> Bool {
+  // A hint never sends a beginner to two examples that are the same, or that differ in two ways.
+  claim if result { a != b and contrast.changes(a, b) == 1 }
+
   match ending {
     :case => a.object is some(object)
       and object != a.subject

@@ -6,6 +6,32 @@ import ./sentence { Adjective, Noun, Sentence, Tense, Verb, Vocabulary }
 
 pub data Language { name: Text, vocabulary: Vocabulary, grammar: Grammar }
 
+// This restates the levels apart from `Level.allows`, so that a slip in either is found.
+pub spec fn Language.keeps_to(self, level: Level?) -> Bool {
+  rules = @grammar.rules
+  agreements = (if rules.adjective_agreement == :bare { 0 } else { 1 })
+    + (if rules.verb_agreement.target is none { 0 } else { 1 })
+  match level {
+    none => agreements <= 1
+    some(:easy) => (rules.order.slots[0] == :subject or rules.order.slots[2] == :object)
+      and rules.case == :accusative
+      and not rules.marks_present
+      and agreements == 0
+      and @vocabulary.adjectives.is_empty()
+    some(:medium) => rules.case != :ergative and agreements == 1
+    some(:hard) => rules.order != :svo and agreements == 2
+  }
+}
+
+// The two share neither their name nor the spelling of a stem.
+spec fn Language.is_unlike(self, other: Language) -> Bool {
+  @name != other.name and every part, letters in @grammar.lexicon {
+    every other_part, other_letters in other.grammar.lexicon {
+      letters != other_letters or part is :ending(_) or other_part is :ending(_)
+    }
+  }
+}
+
 // What a language's words look like. In a pattern, C is a consonant, V is a vowel and N is a
 // consonant that may close a syllable. There are no sound changes, so each style's endings have to
 // be easy to say after any of its stems.
@@ -133,7 +159,19 @@ fn Language.clashes_with(self, other: Language) -> Bool {
   })
 }
 
-fn invent_unlike(edit rng: Rng, level: Level?, others: [Language]) -> Language {
+// Each of a seed's puzzles has its own random numbers. Stream 1 draws the pages' border.
+table stream_of(level: Level?) -> Int {
+  none          => 0
+  some(:easy)   => 2
+  some(:medium) => 3
+  some(:hard)   => 4
+}
+
+fn invent_unlike(seed: u64, level: Level?, others: [Language]) -> (Language, Rng) {
+  claim result.0.keeps_to(level)
+  claim every other in others { result.0.is_unlike(other) }
+
+  var rng = random.stream(seed, stream_of(level))
   rules = invent_rules(edit rng, level)
   vocabulary = invent_vocabulary(edit rng, level)
   stem_parts = stems_of(vocabulary)
@@ -154,31 +192,29 @@ fn invent_unlike(edit rng: Rng, level: Level?, others: [Language]) -> Language {
       grammar: Grammar { rules, lexicon },
     }
 
-    if not others.any(other => tongue.clashes_with(other)) { return tongue }
+    if not others.any(other => tongue.clashes_with(other)) { return (tongue, rng) }
   }
-}
-
-// Each of a seed's puzzles has its own random numbers. Stream 1 draws the pages' border.
-table stream_of(level: Level?) -> Int {
-  none          => 0
-  some(:easy)   => 2
-  some(:medium) => 3
-  some(:hard)   => 4
 }
 
 // Returns the seed's language at this level, and the generator for the rest of its puzzle. One
 // table's key mustn't spoil another's sheet, so each language avoids those that come before it.
 pub fn invent(seed: u64, level: Level?) -> (Language, Rng) {
-  in_order: [Level?; 4] = [none, :easy, :medium, :hard]
-  var earlier = List<Language>()
-  for next in in_order {
-    var rng = random.stream(seed, stream_of(next))
-    tongue = invent_unlike(edit rng, next, earlier)
-    if next == level { return (tongue, rng) }
-    earlier.push(tongue)
-  }
+  claim result.0.keeps_to(level)
 
-  panic("every level has its turn")
+  ungraded = invent_unlike(seed, none, [])
+  if level is none { return ungraded }
+  easy = invent_unlike(seed, :easy, [ungraded.0])
+  if level == :easy { return easy }
+  medium = invent_unlike(seed, :medium, [ungraded.0, easy.0])
+  if level == :medium { return medium }
+  invent_unlike(seed, :hard, [ungraded.0, easy.0, medium.0])
+}
+
+pub proof fn no_key_spoils_another_sheet(seed: u64, level: Level?, other: Level?) {
+  require level != other
+  claim if invent(seed, level) returns first {
+    if invent(seed, other) returns second { first.0.is_unlike(second.0) }
+  }
 }
 
 // Returns the words that say `sentence`, which has to keep to the language's vocabulary.

@@ -106,9 +106,8 @@ test "a seed's four languages share no name, and no stem's spelling" {
 }
 
 test "a name that's taken is avoided, even if no stem is" {
-  var rng = random.new(12)
   first = from_seed(12)
   namesake = Language { ..from_seed(13), name: first.name }
   expect not first.clashes_with(from_seed(13))
-  expect invent_unlike(edit rng, none, [namesake]).name != first.name
+  expect invent_unlike(12, none, [namesake]).0.name != first.name
 }

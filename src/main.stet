@@ -36,6 +36,8 @@ table levels_for(choice: LevelChoice?) -> List<Level?> {
 data LimitTooLow { refused: List<Level?>, fewest_examples: Size }
 
 fn make_each(seed: u64, max_examples: Size?, wanted: [Level?]) -> List<Puzzle> {
+  claim if succeeds { result.map(made => made.level) == wanted }
+
   var puzzles = List<Puzzle>(), refused = List<Level?>(), fewest_examples: Size = 0
   for level in wanted {
     made = puzzle.make(seed, max_examples, level) catch puzzle.NoFairTest(failure) {

@@ -1,5 +1,5 @@
 // Puts a puzzle together from a seed, with just enough examples and only fair tests.
-import ./clues
+import ./clues { Clue }
 import ./contrast
 import ./fairness { Doubt, Evidence }
 import ./grammar { Ending, Grammar, Rules }
@@ -231,6 +231,9 @@ pub fn make(seed: u64, max_examples: Size? = none, level: Level? = none) -> Puzz
   claim if succeeds and max_examples is some(limit) { result.examples.size <= limit }
   claim if succeeds { has_no_padding(result) }
 
+  // The language is the seed's for this level, whatever the limit.
+  claim if succeeds { identical(result.language, language.invent(seed, level).0) }
+
   var (tongue, rng) = language.invent(seed, level)
   rules = tongue.grammar.rules
   var pool = selection.candidates(edit rng, tongue)
@@ -246,6 +249,8 @@ pub fn make(seed: u64, max_examples: Size? = none, level: Level? = none) -> Puzz
         and not draft.tests.is_empty()
         and has_no_padding(draft)
     }
+
+    invariant every draft in drafts { identical(draft.language, tongue) }
 
     chosen = selection.choose_examples(edit rng, rules, pool, tests[..count], level)
     examples = just_enough(rules, chosen, tests[..count], level)
@@ -300,8 +305,19 @@ pub fn Puzzle.questions(self) -> List<Question> {
 // Returns the positions of the two examples to compare for this ending, or none if no test uses it.
 pub fn Puzzle.hint(self, ending: Ending) -> (Int, Int)? {
   require @level == :easy
+  claim (result is not none) == solver.is_shown(@language.grammar.rules, @tests, :ending(ending))
+  claim if result is some((first, second)) {
+    0 <= first < second < @examples.size
+      and clues.is_minimal_pair(@examples[first].sentence, @examples[second].sentence, ending)
+  }
 
   rules = @language.grammar.rules
   is_used = @tests.any(test => rules.shapes(test.sentence).any(word => word.has(:ending(ending))))
+  prove every test in @tests {
+    if Clue.minimal_pair(ending).is_needed(@level, rules, test.sentence) {
+      Clue.minimal_pair(ending).is_in(rules, @examples)
+    }
+  }
+
   if is_used { clues.find_minimal_pair(@examples, ending) } else { none }
 }

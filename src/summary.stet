@@ -1,6 +1,7 @@
 // Describes a grammar, its parts and the doubts about a test, in plain English for the key.
 import ./fairness { Doubt, Evidence }
 import ./grammar { Case, Ending, Grammar, Part }
+import ./solver
 
 // Returns an ending's usual abbreviation among linguists, and what that stands for.
 table gloss(ending: Ending, case: Case) -> (Str, Str) {
@@ -108,6 +109,10 @@ fn describe(speaker: Grammar, topic: Topic) -> Text? {
 // A rival that doesn't spell one of the line's endings counts as differing, since it would fit with
 // any spelling.
 fn is_unsettled(evidence: Evidence, topic: Topic, line: Text) -> Bool {
+  claim result == any rival: Grammar {
+    solver.fits(rival, evidence.examples) and describe(rival, topic) != line
+  }
+
   evidence.rivals.any(rival => describe(rival, topic) != line)
 }
 
