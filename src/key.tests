@@ -280,3 +280,16 @@ test "a graded key is true too, and stars just the rules that a rival would put 
   set_time_limit(120s)
   expect_true_key(shortened_puzzle(seed, limit, level))
 }
+
+// Few seeds have these reasons, so generated ones seldom reach them.
+test "a graded key says which clue a withheld test lacks" {
+  set_time_limit(120s)
+  (seed, level, reason) = each(
+    (u64(39), Level.easy, "No minimal pair shows -le."),
+    (225, :medium, "No example has an adjective on a noun with -yu."),
+  )
+
+  made = puzzle.make(seed, 6, level)
+  expect read_withheld(draw(made)).any(((_, given)) => given == reason)
+  expect_true_key(made)
+}
