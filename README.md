@@ -15,16 +15,34 @@ that explains the grammar and splits each word into labeled parts. Seed 12 begin
     tmp/decode 12 -o out                    # saves out/puzzle-12.svg and out/puzzle-12-key.svg
     tmp/decode -o out                       # a new puzzle, whose seed is printed on its pages
     tmp/decode 12 -o out --max-examples 6   # a shorter one, whose key says what was withheld and why
+    tmp/decode 12 -o out --level easy       # saves out/puzzle-12-easy.svg and its key
+    tmp/decode 12 -o out --level all        # easy, medium and hard: six pages for one meeting
 
 Without `-o` it saves in the working folder. Open the files in a browser to print them, on A4 or
 scaled to fit. The exit code is 1 if `--max-examples` leaves no fair test, 2 for a wrong command line,
-and 3 if a page can't be saved. The files' names are printed once both are saved.
+and 3 if a page can't be saved. The files' names are printed once all are saved. With
+`--level all`, a limit that leaves any level without a test saves nothing.
 
 Words and names avoid a fixed list of rude pieces. No list is complete, so a sheet is still worth
 reading before it's handed out.
 
-To make a puzzle again, give the seed that's on its pages. If they also say "Shortened to 5
-examples", add `--max-examples 5`.
+To make a puzzle again, give the seed that's on its pages, and the level if they name one. If they
+also say "Shortened to 5 examples", add `--max-examples 5`.
+
+## Levels
+
+| Level | Its language |
+|-|-|
+| easy | subject before object, an ending on the object, and no present ending, agreement or adjective |
+| medium | never ergative, with agreement on adjectives or on verbs, but not both |
+| hard | both kinds of agreement, and never subject-verb-object |
+
+A seed's three levels and its ungraded puzzle are four languages, with different names and stems.
+
+A graded puzzle gives more clues. If a test's noun has an adjective, each of its endings is in some
+example on a noun with an adjective. At easy, each ending in a test has a minimal pair, which is two
+examples that differ only in what that ending shows, and a hint on the sheet says which two. A graded
+key stars each rule that the examples don't settle in full.
 
 ## How a puzzle is made
 
@@ -51,11 +69,19 @@ Proved, for every puzzle that's made:
   examples puts its English into the key's words, and none reads those words as another sentence.
   Readings with a stem or an ending that no example shows aren't counted.
 - **Every stem and ending in a test is in the examples,** and each ending is on two different stems.
+- **A graded test has the clues that its level calls for.**
 - **No test is an example,** in either language.
 - **Every sentence follows the language's grammar:** the examples, the tests and the withheld tests.
-- **A test is withheld only if it fails one of the first two points, and the reason is true.** Either
+- **A test is withheld only if it fails one of the first three points, and the reason is true.** Either
   the part that's named isn't shown enough, or there's a grammar that fits the examples and differs as
   stated. It says other words, has another reading, or needs an ending that the examples don't show.
+  Only if neither is so, the reason is a clue that the test needs and the examples lack.
+- **A graded language keeps to its level,** and a limit doesn't change the language.
+- **No two of a seed's four languages share a name or a stem's spelling.**
+- An easy puzzle has a hint for an ending just if a posed test uses it, and the hint's two examples are
+  a minimal pair for that ending. Putting the hints on the sheet is only tested.
+- The function that decides on a star says yes just if some grammar that fits the examples lacks that
+  line. Putting the stars and their note on the key is only tested.
 - **No example is padding.** Without any one of them, a posed test would have to be withheld, or
   another example would lose its only close contrast.
 - There's at least one test, and no more examples than `--max-examples` allows. The list of questions
@@ -65,7 +91,8 @@ Proved, for every puzzle that's made:
 - No file's name is printed before a save, so a closed pipe can't leave a sheet without its key.
 
 The proofs stop at the puzzle's data, where a meaning is a subject, a verb, a tense and perhaps an
-object. They take the rules, and the count of changes between two sentences, as the code has them.
+object. They take the rules and their wording, what makes a minimal pair, and the count of changes
+between two sentences, as the code has them.
 They don't say that a run finishes without a panic.
 
 The compiler checks that making and drawing a puzzle read no clock, file or outside random number.
@@ -74,6 +101,9 @@ Only tested:
 - Each rule means what the table above and the key say. All 3,024 sets of rules are compared with a
   model that translates from the key's wording alone.
 - A close contrast is what NOTES.md says, and each example has one.
+- A minimal pair is what NOTES.md says, a hint names the first one, and a missing clue names the test's
+  first such ending. These are compared with a separate model.
+- `--level all` saves what three runs would, or else nothing, and suggests the smallest limit that works.
 - A seed makes a puzzle at all, with six different tests, and none withheld unless you limit the
   examples. The examples chosen under a limit may settle fewer tests than others would.
 - The English has the right form of every noun and verb, and no two meanings share a sentence.
@@ -83,5 +113,7 @@ Only tested:
 - No word or language name on either page has a piece from the rude list, even in a rival's words
   that the key quotes. Each piece is tried, against a second copy of the list.
 - About sixty seeds' sheets, full and shortened, are byte for byte what they were before that list grew.
+  Their keys are what they were before there were levels.
+- Seed 579, which a careless search makes slow, takes under three times as long as seed 12.
 - What's printed at the top of either page makes the same puzzle again.
 - A language's vocabulary and spelling keep to the rules in NOTES.md.
