@@ -287,6 +287,8 @@ pub fn Puzzle.questions(self) -> List<Question> {
     spec before = questions
     for at in Int(direction)..@tests.size by 2 {
       invariant before.is_prefix_of(questions)
+
+      // Each direction takes every second test. Without this step, the proof needs a long search.
       invariant questions.size == before.size + at / 2
       invariant every done in 0..min(at, @tests.size) {
         if done % 2 == Int(direction) {
