@@ -288,7 +288,7 @@ pub fn Puzzle.questions(self) -> List<Question> {
     for at in Int(direction)..@tests.size by 2 {
       invariant before.is_prefix_of(questions)
 
-      // Each direction takes every second test. Without this step, the proof needs a long search.
+      // Each direction takes every second test.
       invariant questions.size == before.size + at / 2
       invariant every done in 0..min(at, @tests.size) {
         if done % 2 == Int(direction) {
