@@ -1,5 +1,11 @@
 # Notes
 
+## Open questions
+- Should `--ask` be able to pose a sentence that the examples don't settle? Its ticket asks for any
+  sentence in the language's words, and keeps the examples as they are, but doesn't set aside rules 1,
+  2, 5 and 12. So they win: an unfair sentence is withheld, and one whose answer is on the sheet is
+  refused.
+
 ## Rules that must always hold
 1. No test has two defensible answers: every grammar in the repertoire that fits the examples
    translates it as the key does. Any other test is withheld. A test that keeps this rule, the
@@ -8,12 +14,12 @@
 3. Every sentence, on the sheet and in the key, follows the same grammar exactly.
 4. No example is padding: without any one of them, some test would have to be withheld, or
    another example would have nothing close to be compared with.
-5. The sheet doesn't give an answer away: no test is one of the examples.
+5. The sheet doesn't give an answer away: no test is one of the examples, or is asked both ways.
 6. Every sentence in the key, withheld or not, is split into labeled parts that join up into exactly
    its words. The labels, rules and dictionary are true of the language.
 7. The same seed and options give me the same puzzle again, and both pages print that seed, and the
-   level if there is one. A shortened puzzle's pages say so, with its number of examples, so no two
-   puzzles are headed alike.
+   level if there is one. A shortened puzzle's pages say so, with its number of examples, and a
+   question that `--ask` adds is quoted there, so no two puzzles are headed alike.
 8. No word or language name on either page contains a piece from the rude list.
 9. A seed whose language can't spell a piece that's added to that list keeps its sheet, byte for
    byte, with or without `--max-examples`. It keeps its graded sheets if none of its four languages can.
@@ -30,6 +36,9 @@
     ending that a posed test uses. A graded key stars a rule just if some grammar that fits the
     examples would get a different line there, or none. An unshown ending could have any spelling.
 14. Levels don't change a byte of either page of an ungraded puzzle.
+15. The key's answer to my own question says just what I asked. It's a test like any other for the
+    rules above, and it leaves the examples and the other questions as they are.
+16. Without `--ask`, every page stays as it is, byte for byte.
 
 ## Other rules
 - A rival grammar doesn't know where the words split. It's a choice of rules *and* a spelling for each
@@ -60,6 +69,13 @@
   The examples are chosen greedily, so a shorter puzzle may exist when the command finds none.
 - A message about withheld tests begins with its level, as in "decode: easy: withheld 2 of the tests".
   If a limit leaves several levels without a test, one message names them all.
+- The sentence for `--ask` is checked before the limit on examples. A word that the language lacks is
+  reported before any other mistake, in small letters. A noun's singular and plural are the same noun.
+- An unfair `--ask` sentence is withheld as any test is. The pages are saved with "-ask" in their
+  names, the sheet is the one without `--ask`, and the key lists the sentence once, with its reason.
+  It's counted in the message about withheld tests, and a second message says that it's one of them.
+- An `--ask` sentence that's an example, or the answer to a question into English, is refused with
+  exit code 2. One that repeats a question out of English gives nothing away, so it's asked again.
 - Words use only the letters a to z. No stem contains another stem or an ending.
 - The rude list is `rude_pieces` in src/language.stet. A language is spelled afresh if its name, or
   one of its stems followed by up to two of its endings, has one of those pieces.
@@ -70,4 +86,4 @@
 - No stem is one of the English words that puzzles use, such as "dog".
 - A seed is a whole number from 0 to 2^64 - 1. Saving a puzzle again replaces its files.
 - Pages are A4, with no option for other paper. A key with many examples or withheld tests is shrunk
-  to fit.
+  to fit, and so is a sheet that has no room for the `--ask` question.
