@@ -15,3 +15,16 @@ test "$(cksum < sheets)" = "3190378107 2756683"
 
 # This one was taken before there were levels.
 test "$(cksum < keys)" = "3911184498 7434571"
+
+for seed in $(seq 0 11); do
+  "$PROGRAM" "$seed" --level all > /dev/null
+  "$PROGRAM" "$seed" --level all --max-examples 7 > /dev/null 2>&1
+  for level in easy medium hard; do
+    for name in "puzzle-$seed-$level" "puzzle-$seed-$level-max7"; do
+      cat "$name.svg" "$name-key.svg" >> graded
+    done
+  done
+done
+
+# And this one before there was --ask.
+test "$(cksum < graded)" = "1630246183 6120097"
