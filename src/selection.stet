@@ -17,7 +17,7 @@ const intransitive_test_count = 2
 const rival_sample_size = 24
 
 // "The cat sees the cat" would be puzzling in English, and two adjectives make a long sentence.
-fn is_natural(sentence: Sentence) -> Bool {
+pub fn is_natural(sentence: Sentence) -> Bool {
   object = sentence.object else return true
   object.noun != sentence.subject.noun
     and (object.adjective is none or sentence.subject.adjective is none)
