@@ -6,6 +6,7 @@ import ./grammar { Ending, Grammar, Rules }
 import ./language { Language }
 import ./levels { Level }
 import ./selection
+import ./sentence { Sentence, is_well_formed }
 import ./solver { Pair }
 
 pub data Withheld { test: Pair, doubt: Doubt }
@@ -18,7 +19,10 @@ pub type Puzzle {
   pub readonly examples: List<Pair>,
   pub readonly tests: List<Pair>,
   pub readonly withheld: List<Withheld>,
+  has_own_test: Bool = false,  // The last test is the user's, and didn't come from the seed.
 }
+  claim if @has_own_test { not @tests.is_empty() }
+
   // Any two grammars that fit the examples put a test into the same words, which are the key's.
   claim every test in @tests { fairness.is_settled(@examples, test) }
 
@@ -161,7 +165,7 @@ proof fn test_is_unlike_example(truth: Grammar, examples: [Pair], test: Pair, ex
   }
 }
 
-// This is the only way to make a Puzzle. It decides for itself which tests are fair.
+// Every test reaches a Puzzle through this, which decides for itself which ones are fair.
 fn pose(
   seed: u64,
   tongue: Language,
@@ -270,8 +274,46 @@ pub type Direction = into_english | from_english
 
 pub data Question { letter: Text, direction: Direction, answer: Pair }
 
-// Returns the tests as the sheet and the key list them. They're dealt out in turn, so that each
-// direction gets both short and long ones.
+fn letter_at(position: Size) -> Text { "{Char(u8('A' + position))}" }
+
+// The tests are dealt out in turn, so that each direction gets both short and long ones.
+fn deal(tests: [Pair]) -> List<Question> {
+  // Each test is asked, and nothing else is.
+  claim every question in result { tests.has(question.answer) }
+  claim every test in tests {
+    any question in result { question.answer == test }
+  }
+
+  // None is asked twice, since asking it both ways would give its answer away.
+  claim result.size == tests.size
+
+  var questions = List<Question>()
+  for direction in [Direction.into_english, :from_english] {
+    spec before = questions
+    for at in Int(direction)..tests.size by 2 {
+      invariant before.is_prefix_of(questions)
+
+      // Each direction takes every second test.
+      invariant questions.size == before.size + at / 2
+      invariant every done in 0..min(at, tests.size) {
+        if done % 2 == Int(direction) {
+          any question in questions { question.answer == tests[done] }
+        }
+      }
+
+      questions.push(Question { letter: letter_at(questions.size), direction, answer: tests[at] })
+    }
+  }
+
+  questions
+}
+
+// Returns the user's own test, if there's one and it isn't withheld.
+pub fn Puzzle.own_test(self) -> Pair? {
+  if @has_own_test { @tests.last() } else { none }
+}
+
+// Returns the tests as the sheet and the key list them.
 pub fn Puzzle.questions(self) -> List<Question> {
   // Each test is asked, and nothing else is.
   claim every question in result { @tests.has(question.answer) }
@@ -279,29 +321,38 @@ pub fn Puzzle.questions(self) -> List<Question> {
     any question in result { question.answer == test }
   }
 
-  // None is asked twice, since asking it both ways would give its answer away.
   claim result.size == @tests.size
 
-  var questions = List<Question>()
-  for direction in [Direction.into_english, :from_english] {
-    spec before = questions
-    for at in Int(direction)..@tests.size by 2 {
-      invariant before.is_prefix_of(questions)
+  answer = @own_test() else return deal(@tests)
+  var questions = deal(@tests[..@tests.size - 1])
+  questions.push(Question { letter: letter_at(questions.size), direction: :from_english, answer })
+  questions
+}
 
-      // Each direction takes every second test.
-      invariant questions.size == before.size + at / 2
-      invariant every done in 0..min(at, @tests.size) {
-        if done % 2 == Int(direction) {
-          any question in questions { question.answer == @tests[done] }
-        }
-      }
+// The sheet has the sentence in the invented language, so it would give the answer away.
+pub type AlreadyShown = as_example(number: Int) | as_question(letter: Text)
 
-      letter = "{Char(u8('A' + questions.size))}"
-      questions.push(Question { letter, direction, answer: @tests[at] })
+// Returns the puzzle with the user's sentence as its last question, or withheld if it isn't fair.
+// The sentence has to keep to the language's vocabulary.
+pub fn Puzzle.ask(self, asked: Sentence) -> Puzzle uses nothing {
+  require @own_test() is none
+  proved require is_well_formed(asked)
+
+  test = Pair { sentence: asked, words: @language.say(asked) }
+  if @examples.find(test) is some(at) { fail AlreadyShown.as_example(at + 1) }
+  for question in @questions() {
+    if question.direction == :into_english and question.answer.sentence == asked {
+      fail AlreadyShown.as_question(question.letter)
     }
   }
 
-  questions
+  alone = pose(@seed, @language, @examples, [test], @level)
+  Puzzle {
+    ..self,
+    tests: @tests + alone.tests,
+    withheld: @withheld + alone.withheld.filter(each => not @withheld.has(each)),
+    has_own_test: not alone.tests.is_empty(),
+  }
 }
 
 // Returns the positions of the two examples to compare for this ending, or none if no test uses it.

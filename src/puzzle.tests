@@ -1,7 +1,7 @@
 import ./grammar { Grammar, Part }
 import ./referee
-import ./samples { Limit, cat, cats, dog, dogs, sample_grammar, shortened_puzzle }
-import ./sentence { Phrase, Sentence, Vocabulary }
+import ./samples { Limit, ask_in_english, cat, cats, dog, dogs, sample_grammar, shortened_puzzle }
+import ./sentence { Phrase, Vocabulary }
 import ./summary
 
 fn parts_in(rules: Rules, pair: Pair) -> List<Part> {
@@ -129,4 +129,58 @@ test "seed 1's test E would be withheld from a graded sheet, since it takes a gu
   graded = pose(1, made.language, made.examples, [made.questions()[4].answer], :medium)
   expect graded.withheld.map(each => summary.describe_doubt(made.language.grammar, each.doubt))
     == ["No example has an adjective on a noun with -kom."]
+}
+
+test "my own question comes last, or is withheld or refused, and the rest stays as it is" (
+  seed: u64,
+  limit: Limit?,
+  level: Level?,
+  choice: u16,
+) {
+  set_time_limit(120s)
+  plain = shortened_puzzle(seed, limit, level)
+  asked = samples.sample_sentence(plain, choice)
+  answer = Pair { sentence: asked, words: plain.language.say(asked) }
+  into_english = plain.questions().filter(question => question.direction == :into_english)
+  if plain.examples.has(answer) or into_english.any(question => question.answer == answer) {
+    expect plain.ask(asked) fails _
+    return
+  }
+
+  made = plain.ask(asked)
+  expect made.examples == plain.examples
+  expect_sound(made)
+  if Evidence(plain.examples).doubt(plain.language.grammar.rules, answer, level) is some(doubt) {
+    expect made.questions() == plain.questions()
+    expect made.withheld.count(each => each == Withheld { test: answer, doubt }) == 1
+  } else {
+    letter = "ABCDEFG"[plain.tests.size..][..1]
+    expect made.questions()
+      == plain.questions() + [Question { letter, direction: :from_english, answer }]
+    expect made.withheld == plain.withheld
+  }
+}
+
+test "my own question is withheld if the examples don't settle it" {
+  plain = make(12, 6)
+  made = ask_in_english(plain, "The cat scared the sailors.")
+  expect made.own_test() is none and made.questions() == plain.questions()
+  expect made.withheld.map(each => each.test.sentence.english())[2..]
+    == ["The cat scared the sailors."]
+  expect made.withheld[2].doubt == :too_little_shown(:ending(:tense(:past)))
+}
+
+test "asking for a test that's withheld changes nothing" {
+  plain = make(12, 6)
+  expect plain.ask(plain.withheld[each(0, 1)].test.sentence) == plain
+}
+
+test "my own question is refused just if the sheet has its answer" {
+  plain = make(12)
+  expect ask_in_english(plain, "The frog sleeps.") fails :as_example(1)
+  expect ask_in_english(plain, "The tiger scares the clever frogs.") fails :as_example(8)
+  expect ask_in_english(plain, "The tiny tigers scared the cat.") fails :as_question("C")
+
+  // This is question D, whose answer is only in the key.
+  expect ask_in_english(plain, "The tigers will sleep.").questions().size == 7
 }

@@ -2,7 +2,9 @@
 import ./grammar { Grammar, Letters, Part, Rules }
 import ./levels { Level }
 import ./puzzle { Puzzle }
-import ./sentence { Phrase }
+import ./reading
+import ./selection
+import ./sentence { Phrase, Sentence }
 
 pub const cat = Phrase { noun: :cat }
 pub const cats = Phrase { noun: :cat, is_plural: true }
@@ -45,4 +47,14 @@ pub fn shortened_puzzle(seed: u64, limit: Limit?, level: Level? = none) -> Puzzl
   puzzle.make(seed, limit, level) catch puzzle.NoFairTest(failure) {
     puzzle.make(seed, failure.fewest_examples, level)
   }
+}
+
+// Returns one of the sentences that may be asked in this puzzle's language.
+pub fn sample_sentence(made: Puzzle, choice: u16) -> Sentence {
+  sentences = made.language.vocabulary.sentences().filter(each => selection.is_natural(each))
+  sentences[Int(choice) % sentences.size]
+}
+
+pub fn ask_in_english(made: Puzzle, typed: Str) -> Puzzle {
+  made.ask(reading.read_sentence(made.language.vocabulary, typed))
 }
