@@ -1,7 +1,7 @@
 import ./drawings { Written, painted_on, under_heading, written_on }
 import ./grammar { Case, Ending, Rules }
 import ./levels { Level }
-import ./samples { Limit, sample_grammar, shortened_puzzle }
+import ./samples { Limit, ask_in_english, sample_grammar, shortened_puzzle, with_sample_question }
 import ./sentence { Phrase }
 import ./solver
 import ./student { Student }
@@ -292,4 +292,28 @@ test "a graded key says which clue a withheld test lacks" {
   made = puzzle.make(seed, 6, level)
   expect read_withheld(draw(made)).any(((_, given)) => given == reason)
   expect_true_key(made)
+}
+
+test "the key answers my own question in labeled parts" {
+  (level, limit, letter, english, words) = each<(Level?, Size?, Text, Text, Text)>(
+    (none, none, "G", "The sailors will scare the tiny cat.", "disbora fegili redes tike"),
+    (:easy, none, "G", "The ghosts will find the tiger.", "yagego tikuho kegasu"),
+    (:hard, none, "G", "The children will tickle the clever frog.", "pesugel nobol wuz geyukiw"),
+    (none, 6, "E", "The cat scares the sailors.", "tikebo fegi disra"),
+  )
+
+  made = ask_in_english(puzzle.make(12, limit, level), english)
+  row = read_row(draw(made), letter)
+  expect row.english == english and row.words.join(" ") == words
+  expect_true_key(made)
+}
+
+test "a key is true with any question of my own, posed or withheld" (
+  seed: u64,
+  limit: Limit?,
+  level: Level?,
+  choice: u16,
+) {
+  set_time_limit(120s)
+  expect_true_key(with_sample_question(shortened_puzzle(seed, limit, level), choice))
 }

@@ -2,7 +2,7 @@ import ./drawings { height_of, top_of, view_of, width_of, written_on }
 import ./key
 import ./levels { Level }
 import ./rudeness { rude_words_on }
-import ./samples { Limit, shortened_puzzle }
+import ./samples { Limit, ask_in_english, shortened_puzzle, with_sample_question }
 import ./sheet
 
 test "a page is A4 however much is on it, and shows all of it with a margin" (lines: u8) {
@@ -53,4 +53,33 @@ test "a key whose rival could spell a rude word is polite" {
 test "nothing on either page is rude" (seed: u64, limit: Limit, level: Level?) {
   set_time_limit(120s)
   expect_polite_pages(shortened_puzzle(seed, limit, level))
+}
+
+test "both pages quote my own question at the top, above what they said before" {
+  plain = puzzle.make(12, each(none, some(6)))
+  made = ask_in_english(plain, "the cat scares the sailors")
+  for (before, after) in [
+    (sheet.draw(plain), sheet.draw(made)),
+    (key.draw(plain), key.draw(made)),
+  ] {
+    expect top_of(after) == top_of(before) + ["Extra question: The cat scares the sailors."]
+
+    heights = written_on(after)[1..top_of(after).size].map(piece => piece.y)
+    expect heights == [124, 108, 92][..heights.size]
+  }
+}
+
+test "with my own question, each page is one polite A4, and shows all that's on it" (
+  seed: u64,
+  limit: Limit?,
+  level: Level?,
+  choice: u16,
+) {
+  set_time_limit(120s)
+  made = with_sample_question(shortened_puzzle(seed, limit, level), choice)
+  expect_polite_pages(made)
+  for svg in [sheet.draw(made), key.draw(made)] {
+    expect (width_of(svg), height_of(svg)) == (794, 1123)
+    expect written_on(svg).all(piece => piece.y <= view_of(svg).1 - margin)
+  }
 }

@@ -58,3 +58,8 @@ pub fn sample_sentence(made: Puzzle, choice: u16) -> Sentence {
 pub fn ask_in_english(made: Puzzle, typed: Str) -> Puzzle {
   made.ask(reading.read_sentence(made.language.vocabulary, typed))
 }
+
+// Returns the puzzle as it was, if it already shows the chosen sentence's answer.
+pub fn with_sample_question(made: Puzzle, choice: u16) -> Puzzle {
+  made.ask(sample_sentence(made, choice)) catch puzzle.AlreadyShown(_) { made }
+}

@@ -1,7 +1,7 @@
-import ./drawings { after_marker, height_of, under_heading, view_of, written_on }
+import ./drawings { after_marker, height_of, painted_on, under_heading, view_of, written_on }
 import ./levels { Level }
 import ./referee
-import ./samples { Limit, shortened_puzzle }
+import ./samples { Limit, ask_in_english, shortened_puzzle }
 
 fn words_under(svg: Str, heading: Str) -> List<Text> {
   under_heading(svg, heading).map(piece => piece.words)
@@ -111,4 +111,36 @@ test "an easy sheet names the first minimal pair for each ending that a posed te
 test "the other levels keep the general advice" {
   advice = advice_on(draw(puzzle.make(12, level: each(Level.medium, :hard))))
   expect advice.map(line => copy line[..6]) == ["Stuck?", "An end"]
+}
+
+test "my own question is the last into the language, with the next letter and a line to write on" {
+  (limit, letter) = each((none, "G"), (some(6), "E"))
+  plain = puzzle.make(12, limit)
+  (before, after) = (draw(plain), draw(ask_in_english(plain, " the CAT scares the  sailors")))
+  for heading in ["Examples", "Translate into English"] {
+    expect under_heading(after, heading) == under_heading(before, heading)
+  }
+
+  // The scratch box comes after the two lines of advice, but only if there's still room for it.
+  others = words_under(before, "Translate into Nibare")
+  at = others.find_where(words => words.starts_with("Stuck?")) else panic("there's no advice")
+  pieces = under_heading(after, "Translate into Nibare")[..at + 4]
+  expect pieces.map(piece => piece.words)
+    == others[..at] + [letter, "The cat scares the sailors."] + others[at..at + 2]
+
+  (question, advice) = (pieces[at + 1], pieces[at + 2])
+  expect painted_on(after).count(box => box.height == 1 and question.y + 20 < box.y < advice.y) == 1
+  expect not after.contains("tikebo fegi disra")
+}
+
+test "my own question gets the heading, if no other is into the language" {
+  plain = puzzle.make(12, 6, :easy)
+  expect not draw(plain).contains("Translate into Ratilhu")
+  expect words_under(draw(ask_in_english(plain, "The ghost jumps.")), "Translate into Ratilhu")[..2]
+    == ["B", "The ghost jumps."]
+}
+
+test "a withheld question of my own leaves no trace on the sheet" {
+  plain = puzzle.make(12, 6)
+  expect draw(ask_in_english(plain, "The cat scared the sailors.")) == draw(plain)
 }
