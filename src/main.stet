@@ -3,8 +3,10 @@ import cli
 import io
 import system
 import ./key
+import ./language
 import ./levels { Level }
 import ./puzzle { Puzzle }
+import ./reading
 import ./sheet
 
 // Seeds that are chosen at random stay short enough to copy from a printed sheet.
@@ -18,10 +20,17 @@ data Options {
   out: cli.File?,       // the folder to save in (this one if left out)
   max_examples: Size?,  // give at most N examples, and withhold the tests that would need more
   level: LevelChoice?,  // how hard to make it, or all three levels (ungraded if left out)
+  ask: Text?,           // add this English sentence as the last question (needs a seed)
 }
+  where ask is none or seed is not none, "--ask needs a seed, to know the language's words",
+    ask is none or level != :all, "--ask needs one language, so not --level all"
 
 Options is cli.Cli {
-  seed as "SEED", out as "-o --out FOLDER", max_examples as "--max-examples N", level as "--level"
+  seed as "SEED",
+  out as "-o --out FOLDER",
+  max_examples as "--max-examples N",
+  level as "--level",
+  ask as "--ask SENTENCE"
 }
 
 table levels_for(choice: LevelChoice?) -> List<Level?> {
@@ -35,12 +44,19 @@ table levels_for(choice: LevelChoice?) -> List<Level?> {
 // The limit leaves these levels without a test, and `fewest_examples` would do for all of them.
 data LimitTooLow { refused: List<Level?>, fewest_examples: Size }
 
-fn make_each(seed: u64, max_examples: Size?, wanted: [Level?]) -> List<Puzzle> {
+// A mistake in the sentence is found first, since a higher limit wouldn't mend it.
+fn make_one(seed: u64, max_examples: Size?, level: Level?, ask: Text?) -> Puzzle {
+  typed = ask else return puzzle.make(seed, max_examples, level)
+  asked = reading.read_sentence(language.invent(seed, level).0.vocabulary, typed)
+  puzzle.make(seed, max_examples, level).ask(asked)
+}
+
+fn make_each(seed: u64, max_examples: Size?, wanted: [Level?], ask: Text?) -> List<Puzzle> {
   claim if succeeds { result.map(made => made.level) == wanted }
 
   var puzzles = List<Puzzle>(), refused = List<Level?>(), fewest_examples: Size = 0
   for level in wanted {
-    made = puzzle.make(seed, max_examples, level) catch puzzle.NoFairTest(failure) {
+    made = make_one(seed, max_examples, level, ask) catch puzzle.NoFairTest(failure) {
       refused.push(level)
       fewest_examples = max(fewest_examples, failure.fewest_examples)
       continue
@@ -54,10 +70,11 @@ fn make_each(seed: u64, max_examples: Size?, wanted: [Level?]) -> List<Puzzle> {
 }
 
 // Different puzzles get different names, so a sheet is never left beside another one's key.
-fn file_name(made: Puzzle, max_examples: Size?) -> Text {
+fn file_name(made: Puzzle, options: Options) -> Text {
   var name = "puzzle-{made.seed}"
   if made.level is some(level) { name.add("-{level.name}") }
-  if max_examples is some(limit) { name.add("-max{limit}") }
+  if options.max_examples is some(limit) { name.add("-max{limit}") }
+  if options.ask is not none { name.add("-ask") }
   name
 }
 
@@ -72,13 +89,13 @@ fn run(options: Options) {
   claim before io.save(_, _) { Console.print never called }
 
   seed = options.seed else u64(Random.below(random_seed_limit))
-  puzzles = make_each(seed, options.max_examples, levels_for(options.level))
+  puzzles = make_each(seed, options.max_examples, levels_for(options.level), options.ask)
 
   folder: Path = options.out?.path() else "."
   io.make_folders(folder)
   var saved = List<Path>()
   for made in puzzles {
-    name = file_name(made, options.max_examples)
+    name = file_name(made, options)
     sheet_path: Path = "{folder}/{name}.svg"
     key_path: Path = "{folder}/{name}-key.svg"
     io.save(sheet_path, sheet.draw(made))
@@ -90,6 +107,9 @@ fn run(options: Options) {
   for made in puzzles {
     if made.withheld.is_empty() { continue }
     Log.line("{prefix([made.level])} withheld {made.withheld.size} of the tests; the key says why")
+    if options.ask is not none and made.own_test() is none {
+      Log.line("{prefix([made.level])} the --ask sentence is withheld, so it isn't on the sheet")
+    }
   }
 }
 
@@ -101,6 +121,8 @@ fn main() -> u8 {
         1,
         "{prefix(failure.refused)} every test would be withheld; this seed needs --max-examples {failure.fewest_examples} or more",
       )
+      reading.Mistake(mistake) => io.report(2, "decode: --ask: {mistake}")
+      puzzle.AlreadyShown(shown) => io.report(2, "decode: --ask: {shown}")
       io.Error(reason) => io.report(3, "decode: {reason}")
     }
   }

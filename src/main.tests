@@ -189,3 +189,100 @@ test "nothing is saved if any level has no test, and the suggestion suits all th
     expect Level.all.all(level => read_file("puzzle-12-{level.name}-max{limit}.svg") is none)
   })
 }
+
+test "my own question is on both pages, whose names gain -ask" with scenarios {
+  set_time_limit(120s)
+  with_tool(() => {
+    (arguments, name, letter, english, stderr) = each(
+      (
+        "12 --ask 'The sailors will scare the tiny cat.'",
+        "./puzzle-12-ask",
+        "G",
+        "The sailors will scare the tiny cat.",
+        "",
+      ),
+      (
+        "12 --level easy --ask ' the GHOSTS  will find the tiger' -o club",
+        "club/puzzle-12-easy-ask",
+        "G",
+        "The ghosts will find the tiger.",
+        "",
+      ),
+      (
+        "12 --level hard --ask 'The children will tickle the clever frog.'",
+        "./puzzle-12-hard-ask",
+        "G",
+        "The children will tickle the clever frog.",
+        "",
+      ),
+      (
+        "12 --max-examples 6 --ask 'The cat scares the sailors.'",
+        "./puzzle-12-max6-ask",
+        "E",
+        "The cat scares the sailors.",
+        "decode: withheld 2 of the tests; the key says why\n",
+      ),
+    )
+
+    expect run_command(arguments)
+      == CommandResult { stdout: "{name}.svg\n{name}-key.svg\n", stderr }
+    pages = saved_pages(arguments)
+    expect drawings.after_marker(pages[0], letter)[0] == english
+    expect pages.all(svg => drawings.top_of(svg).has("Extra question: {english}"))
+  })
+}
+
+test "a sentence that can't be asked saves nothing, and the message says why" with scenarios {
+  with_tool(() => {
+    (typed, why) = each(
+      ("The cat tickles the dog.", `the language has no word for "dog"`),
+      (
+        "The sailors scares the cat.",
+        `the sentence must be a subject, a verb that agrees with it and any object, with "the" before each noun or its adjective`,
+      ),
+      ("The tiny cat scares the clever frog.", "the sentence has more than one adjective"),
+      ("The cat scares the cats.", "the sentence has the same noun twice"),
+      ("The cat scares.", `"scare" needs an object`),
+      ("The cat sleeps the frog.", `"sleep" takes no object`),
+      ("The frog sleeps.", "example 1 would give the answer away"),
+      ("The cats sneeze.", "question A would give the answer away"),
+    )
+
+    expect run_command("12 --ask '{typed}'")
+      == CommandResult { exit_code: 2, stderr: "decode: --ask: {why}\n" }
+    expect read_file("puzzle-12-ask.svg") is none and read_file("puzzle-12-ask-key.svg") is none
+  })
+}
+
+test "--ask needs a seed, one level and a sentence, whatever the limit" with scenarios {
+  with_tool(() => {
+    result = run_command(
+      each(
+        "--ask 'The cat scares the sailors.'",
+        "12 --level all --ask 'The ghosts will find the tiger.'",
+        "12 --level easy --ask 'The tiny ghost jumps.'",
+        "12 --ask ''",
+        "12 --ask",
+        "12 --max-examples 0 --ask 'The dog sleeps.'",
+      )
+    )
+
+    expect result.exit_code == 2 and result.stdout == "" and result.stderr.contains("--ask")
+  })
+}
+
+test "I'm told if my own question is withheld, and the key says why" with scenarios {
+  with_tool(() => {
+    arguments = "12 --max-examples 6 --ask 'The cat scared the sailors.'"
+    result = run_command(arguments)
+    expect result.exit_code == 0
+      and result.stderr.lines() == [
+        "decode: withheld 3 of the tests; the key says why",
+        "decode: the --ask sentence is withheld, so it isn't on the sheet",
+      ]
+
+    withheld = drawings.under_heading(saved_pages(arguments)[1], "Withheld from the sheet")
+    expect withheld.last_items(2).map(piece => piece.words)
+      == ["The cat scared the sailors.", "The examples don’t show -po on two different stems."]
+  })
+}

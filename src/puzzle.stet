@@ -332,6 +332,15 @@ pub fn Puzzle.questions(self) -> List<Question> {
 // The sheet has the sentence in the invented language, so it would give the answer away.
 pub type AlreadyShown = as_example(number: Int) | as_question(letter: Text)
 
+pub AlreadyShown is Shown {
+  fn text(self) -> LogLine {
+    match self {
+      :as_example(number) => "example {number} would give the answer away"
+      :as_question(letter) => "question {letter} would give the answer away"
+    }
+  }
+}
+
 // Returns the puzzle with the user's sentence as its last question, or withheld if it isn't fair.
 // The sentence has to keep to the language's vocabulary.
 pub fn Puzzle.ask(self, asked: Sentence) -> Puzzle uses nothing {
