@@ -317,3 +317,21 @@ test "a key is true with any question of my own, posed or withheld" (
   set_time_limit(120s)
   expect_true_key(with_sample_question(shortened_puzzle(seed, limit, level), choice))
 }
+
+test "the key says why my own question is withheld, even from a full puzzle" {
+  set_time_limit(120s)
+  (seed, limit, level, english, reason) = each<(u64, Size?, Level, Text, Text)>(
+    (
+      2,
+      none,
+      :medium,
+      "The poet carried the happy sailors.",
+      "Another grammar that fits the examples says “dasiya vosvotu hembetu pupasela”.",
+    ),
+    (56, 5, :easy, "The dogs greet the frog.", "No minimal pair shows -ar."),
+  )
+
+  made = ask_in_english(puzzle.make(seed, limit, level), english)
+  expect read_withheld(draw(made)).any(((row, given)) => row.english == english and given == reason)
+  expect_true_key(made)
+}

@@ -144,3 +144,17 @@ test "a withheld question of my own leaves no trace on the sheet" {
   plain = puzzle.make(12, 6)
   expect draw(ask_in_english(plain, "The cat scared the sailors.")) == draw(plain)
 }
+
+test "an easy sheet gains a hint for an ending that only my own question uses" {
+  plain = puzzle.make(0, 6, :easy)
+  expect advice_on(draw(plain)) == ["Compare 1 and 2 to see the plural."]
+  expect advice_on(draw(ask_in_english(plain, "The king chases the ghosts.")))
+    == ["Compare 5 and 6 to see who does what to whom.", "Compare 1 and 2 to see the plural."]
+}
+
+test "a sheet that has no room for my own question is shrunk to fit" {
+  svg = draw(ask_in_english(puzzle.make(6, level: :easy), "The foxes will tickle the pirate."))
+  expect after_marker(svg, "G")[0] == "The foxes will tickle the pirate."
+  expect height_of(svg) == 1123 and view_of(svg).1 > 1123
+  expect written_on(svg).all(piece => piece.y <= view_of(svg).1 - 48)
+}

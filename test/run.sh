@@ -16,6 +16,14 @@ diff -r first second
 test -s names
 while read -r name; do test -s "$name"; done < names
 
+# A sentence may be nearly as long as an argument can be.
+"$PROGRAM" 12 --ask "The cat$(printf '%130000s' '')sleeps" -o first > /dev/null
+grep -q '>The cat sleeps.<' first/puzzle-12-ask.svg
+code=0
+"$PROGRAM" 12 --ask "$(yes 'the cat' | head -n 16000) dog" -o refused 2> err || code=$?
+test "$code" = 2
+grep -q 'no word for "dog"' err
+
 # Every page is well-formed XML.
 python3 -c 'import sys, xml.dom.minidom; [xml.dom.minidom.parse(name) for name in sys.argv[1:]]' first/*.svg
 
