@@ -46,6 +46,13 @@ data LimitTooLow { refused: List<Level?>, fewest_examples: Size }
 
 // A mistake in the sentence is found first, since a higher limit wouldn't mend it.
 fn make_one(seed: u64, max_examples: Size?, level: Level?, ask: Text?) -> Puzzle {
+  claim if succeeds { result.level == level }
+
+  // An extra question is only ever the sentence that was typed.
+  claim if succeeds and result.own_test() is some(own) {
+    ask is some(text) and reading.words_of(own.sentence.english()) == reading.words_of(text)
+  }
+
   typed = ask else return puzzle.make(seed, max_examples, level)
   asked = reading.read_sentence(language.invent(seed, level).0.vocabulary, typed)
   puzzle.make(seed, max_examples, level).ask(asked)

@@ -179,7 +179,7 @@ fn pose(
   proved require every test in candidates { not examples.has(test) }
 
   claim result.seed == seed and identical(result.language, tongue) and result.examples == examples
-  claim result.level == level
+  claim result.level == level and not result.has_own_test
 
   // No test is lost or made up, and the fair ones are posed.
   claim result.tests
@@ -233,7 +233,7 @@ pub fn make(seed: u64, max_examples: Size? = none, level: Level? = none) -> Puzz
   }
 
   claim if succeeds and max_examples is some(limit) { result.examples.size <= limit }
-  claim if succeeds { has_no_padding(result) }
+  claim if succeeds { has_no_padding(result) and result.own_test() is none }
 
   // The language is the seed's for this level, whatever the limit.
   claim if succeeds { identical(result.language, language.invent(seed, level).0) }
@@ -252,6 +252,7 @@ pub fn make(seed: u64, max_examples: Size? = none, level: Level? = none) -> Puzz
         and draft.level == level
         and not draft.tests.is_empty()
         and has_no_padding(draft)
+        and not draft.has_own_test
     }
 
     invariant every draft in drafts { identical(draft.language, tongue) }
@@ -323,6 +324,14 @@ pub fn Puzzle.questions(self) -> List<Question> {
 
   claim result.size == @tests.size
 
+  // The user's own comes after those that there would be without it.
+  claim match @own_test() {
+    none => result == deal(@tests)
+    some(own) => result[..result.size - 1] == deal(@tests[..@tests.size - 1])
+      and result[result.size - 1].answer == own
+      and result[result.size - 1].direction == :from_english
+  }
+
   answer = @own_test() else return deal(@tests)
   var questions = deal(@tests[..@tests.size - 1])
   questions.push(Question { letter: letter_at(questions.size), direction: :from_english, answer })
@@ -347,8 +356,36 @@ pub fn Puzzle.ask(self, asked: Sentence) -> Puzzle uses nothing {
   require @own_test() is none
   proved require is_well_formed(asked)
 
+  // It's refused just if the sheet already has it in the invented language.
+  claim fails
+    == (@examples.any(example => example.sentence == asked)
+      or @questions()
+        .any(each => each.direction == :into_english and each.answer.sentence == asked))
+
+  claim if succeeds {
+    result.seed == @seed
+      and result.level == @level
+      and result.is_shortened == @is_shortened
+      and identical(result.language, @language)
+      and result.examples == @examples
+      and @withheld.is_prefix_of(result.withheld)
+  }
+
+  // Just what was asked is added, to the tests or else to those that are withheld.
+  claim if succeeds {
+    match result.own_test() {
+      some(own) => own.sentence == asked and result.tests == @tests + [own]
+      none => result.tests == @tests and any each in result.withheld { each.test.sentence == asked }
+    }
+  }
+
+  claim if succeeds and has_no_padding(self) { has_no_padding(result) }
+
   test = Pair { sentence: asked, words: @language.say(asked) }
-  if @examples.find(test) is some(at) { fail AlreadyShown.as_example(at + 1) }
+  if @examples.find_where(example => example.sentence == asked) is some(at) {
+    fail AlreadyShown.as_example(at + 1)
+  }
+
   for question in @questions() {
     if question.direction == :into_english and question.answer.sentence == asked {
       fail AlreadyShown.as_question(question.letter)

@@ -27,7 +27,7 @@ pub Mistake is Shown {
 }
 
 // Leaves out what doesn't matter, which is capitals, spacing and the full stop.
-fn words_of(english: Str) -> List<Text> {
+pub fn words_of(english: Str) -> List<Text> {
   unicode.words(unicode.trim(english).trim_suffix(".")).map(word => word.lower_ascii())
 }
 
@@ -65,7 +65,19 @@ fn find_mistake(vocabulary: Vocabulary, words: [Text]) -> Mistake {
 // There are only a few thousand sentences, so this looks for the one that's written this way. That
 // leaves `Sentence.english` as the only account of English grammar.
 pub fn read_sentence(vocabulary: Vocabulary, typed: Str) -> Sentence {
-  claim if succeeds { is_well_formed(result) }
+  claim if succeeds {
+    words_of(result.english()) == words_of(typed) and is_well_formed(result) and is_natural(result)
+  }
+
+  // No sentence that a puzzle could use is refused.
+  claim every meant: Sentence {
+    if is_well_formed(meant)
+        and vocabulary.has_words_of(meant)
+        and is_natural(meant)
+        and words_of(meant.english()) == words_of(typed) {
+      succeeds
+    }
+  }
 
   words = words_of(typed)
   vocabulary.sentences().first_where(each => is_natural(each) and words_of(each.english()) == words)
