@@ -17,6 +17,7 @@ that explains the grammar and splits each word into labeled parts. Seed 12 begin
     tmp/decode 12 -o out --max-examples 6   # a shorter one, whose key says what was withheld and why
     tmp/decode 12 -o out --level easy       # saves out/puzzle-12-easy.svg and its key
     tmp/decode 12 -o out --level all        # easy, medium and hard: six pages for one meeting
+    tmp/decode 12 -o out --ask "The sailors will scare the tiny cat."   # adds a question of your own
 
 Without `-o` it saves in the working folder. Open the files in a browser to print them, on A4 or
 scaled to fit. The exit code is 1 if `--max-examples` leaves no fair test, 2 for a wrong command line,
@@ -27,7 +28,8 @@ Words and names avoid a fixed list of rude pieces. No list is complete, so a she
 reading before it's handed out.
 
 To make a puzzle again, give the seed that's on its pages, and the level if they name one. If they
-also say "Shortened to 5 examples", add `--max-examples 5`.
+also say "Shortened to 5 examples", add `--max-examples 5`. If they quote an "Extra question", give
+it to `--ask`.
 
 ## Levels
 
@@ -43,6 +45,22 @@ A graded puzzle gives more clues. If a test's noun has an adjective, each of its
 example on a noun with an adjective. At easy, each ending in a test has a minimal pair, which is two
 examples that differ only in what that ending shows, and a hint on the sheet says which two. A graded
 key stars each rule that the examples don't settle in full.
+
+## A question of your own
+
+`--ask SENTENCE` adds a last question into the language, and the key answers it. The examples and the
+other questions stay as they are, and the files' names gain "-ask". It needs a seed, and works with
+`--max-examples` and any one level, but not `--level all`.
+
+The sentence uses the words in the key's dictionary: a subject, a verb in any tense, and an object if
+the verb takes one, with at most one adjective and no noun twice. Capitals, extra spaces and a missing
+full stop don't matter. For any other sentence, nothing is saved and the exit code is 2.
+
+Your question has to be as fair as the others:
+- If the examples don't settle it, it's withheld. A message tells you, and the key says why. That
+  happens to a few sentences in a hundred, and far more often in a shortened puzzle.
+- If it's an example, or the answer to a question into English, the sheet would give it away. Nothing
+  is saved, and the exit code is 2.
 
 ## How a puzzle is made
 
@@ -64,7 +82,7 @@ examples that turn out to be spare.
 
 ## What's proved, and what's only tested
 
-Proved, for every puzzle that's made:
+Proved, for every puzzle that's made, where a question of your own counts as a test:
 - **A test has one answer, in both directions.** Every grammar in the repertoire that fits the
   examples puts its English into the key's words, and none reads those words as another sentence.
   Readings with a stem or an ending that no example shows aren't counted.
@@ -84,6 +102,11 @@ Proved, for every puzzle that's made:
   line. Putting the stars and their note on the key is only tested.
 - **No example is padding.** Without any one of them, a posed test would have to be withheld, or
   another example would lose its only close contrast.
+- **Your own question is the sentence that you typed,** apart from capitals, spaces and the full stop.
+  It's listed last, out of English, unless it's withheld. The language, the examples and the other
+  questions don't change.
+- Any sentence that a puzzle could use in that language is understood. It's then refused just if it's
+  an example or the answer to a question into English.
 - There's at least one test, and no more examples than `--max-examples` allows. The list of questions
   that both pages draw from has each posed test and nothing else, and is as long as the list of tests.
 - The function that chooses among a shortened puzzle's drafts picks one with the most tests, of those
@@ -91,8 +114,8 @@ Proved, for every puzzle that's made:
 - No file's name is printed before a save, so a closed pipe can't leave a sheet without its key.
 
 The proofs stop at the puzzle's data, where a meaning is a subject, a verb, a tense and perhaps an
-object. They take the rules and their wording, what makes a minimal pair, and the count of changes
-between two sentences, as the code has them.
+object. They take the rules and their wording, what makes a minimal pair, the count of changes
+between two sentences, which sentences a puzzle could use, and how typing is tidied, as the code has them.
 They don't say that a run finishes without a panic.
 
 The compiler checks that making and drawing a puzzle read no clock, file or outside random number.
@@ -107,13 +130,17 @@ Only tested:
 - A seed makes a puzzle at all, with six different tests, and none withheld unless you limit the
   examples. The examples chosen under a limit may settle fewer tests than others would.
 - The English has the right form of every noun and verb, and no two meanings share a sentence.
+- `--ask` ignores just what it should, refuses a word that the language lacks, two adjectives or a noun
+  twice, and says what's wrong. Your question gets the next letter, and a withheld one is listed once.
 - The pages are right. The tests read back the sheet's sentences, and the key's tiles, labels, rules,
   dictionary and reasons for withholding. Withheld tests are read back as answers are. How the pages
   look isn't tested, beyond their size and margins, and the colors and spacing of the key's rows.
 - No word or language name on either page has a piece from the rude list, even in a rival's words
   that the key quotes. Each piece is tried, against a second copy of the list.
 - About sixty seeds' sheets, full and shortened, are byte for byte what they were before that list grew.
-  Their keys are what they were before there were levels.
+  Their keys are what they were before there were levels. Twelve seeds' graded pages are what they
+  were before there was `--ask`.
 - Seed 579, which a careless search makes slow, takes under three times as long as seed 12.
-- What's printed at the top of either page makes the same puzzle again.
+- What's printed at the top of either page makes the same puzzle again. A withheld question of your own
+  isn't quoted there, since the sheet is the same without it.
 - A language's vocabulary and spelling keep to the rules in NOTES.md.
