@@ -87,36 +87,37 @@ Proved, for every puzzle that's made, where a question of your own counts as a t
   examples puts its English into the key's words, and none reads those words as another sentence.
   Readings with a stem or an ending that no example shows aren't counted.
 - **Every stem and ending in a test is in the examples,** and each ending is on two different stems.
-- **A graded test has the clues that its level calls for.**
+- **A graded test has the clues** that "Levels" describes.
 - **No test is an example,** in either language.
 - **Every sentence follows the language's grammar:** the examples, the tests and the withheld tests.
-- **A test is withheld only if it fails one of the first three points, and the reason is true.** Either
-  the part that's named isn't shown enough, or there's a grammar that fits the examples and differs as
-  stated. It says other words, has another reading, or needs an ending that the examples don't show.
-  Only if neither is so, the reason is a clue that the test needs and the examples lack.
+- **A test is withheld only if it fails one of the first three points, and the reason is true.**
 - **A graded language keeps to its level,** and a limit doesn't change the language.
 - **No two of a seed's four languages share a name or a stem's spelling.**
-- An easy puzzle has a hint for an ending just if a posed test uses it, and the hint's two examples are
-  a minimal pair for that ending. Putting the hints on the sheet is only tested.
-- The function that decides on a star says yes just if some grammar that fits the examples lacks that
-  line. Putting the stars and their note on the key is only tested.
+- **Hints are true.** An easy puzzle has one for each ending in its posed tests, and no others. Each
+  names a minimal pair for its ending.
+- **Stars are true.** A rule earns one just if some grammar that fits the examples would have a
+  different line in the key, or none.
 - **No example is padding.** Without any one of them, a posed test would have to be withheld, or
-  another example would lose its only close contrast.
+  another example would have nothing close to be compared with.
 - **Your own question is the sentence that you typed,** apart from capitals, spaces and the full stop.
-  It's listed last, out of English, unless it's withheld. The language, the examples and the other
-  questions don't change.
-- Any sentence that a puzzle could use in that language is understood. It's then refused just if it's
-  an example or the answer to a question into English.
-- There's at least one test, and no more examples than `--max-examples` allows. The list of questions
-  that both pages draw from has each posed test and nothing else, and is as long as the list of tests.
-- The function that chooses among a shortened puzzle's drafts picks one with the most tests, of those
-  within the limit. That it's given every draft, and that its choice is used, is only tested.
-- No file's name is printed before a save, so a closed pipe can't leave a sheet without its key.
+  Unless it's withheld, it's the last question into the language. Adding it to a puzzle doesn't change
+  the language, the examples or the other questions.
+- Any sentence that a puzzle could use in that language is understood. It's refused just if it's an
+  example or the answer to a question into English.
+- There's at least one test, and no more examples than the limit.
+- Each posed test becomes a question, and there are no other questions.
+- Of the drafts that are compared for a shortened puzzle, the one picked has the most tests within the
+  limit. That every draft is compared, and that the one picked is saved, is only tested.
+- The files' names are printed only after the saving, so a closed output pipe can't cut it short.
 
-The proofs stop at the puzzle's data, where a meaning is a subject, a verb, a tense and perhaps an
-object. They take the rules and their wording, what makes a minimal pair, the count of changes
-between two sentences, which sentences a puzzle could use, and how typing is tidied, as the code has them.
-They don't say that a run finishes without a panic.
+The proofs have these limits:
+- **They start after the command line is read.** It's only tested that your seed, level, limit and
+  sentence are passed on, and that `--ask` adds to the same puzzle that you'd get without it.
+- **They stop before the pages are drawn.** Putting the sentences, hints, stars and reasons on the
+  pages is only tested.
+- They trust the code's own definitions of the grammar rules and their wording, English sentences,
+  minimal pairs, close contrasts, which sentences a puzzle could use, and what typing is ignored.
+- They don't say that a run finishes, or that it never crashes.
 
 The compiler checks that making and drawing a puzzle read no clock, file or outside random number.
 
