@@ -45,6 +45,14 @@ test "seeds that once spelled a rude word or name have polite pages" {
   expect_polite_pages(puzzle.make(each(7, 1007, 1750)))
 }
 
+test "no page has these slurs and insults" {
+  (seed, word) = each((u64(54084), "kafir"), (69821, "sambo"), (249, "yid"), (1040, "moron"))
+  made = puzzle.make(seed)
+  for svg in [sheet.draw(made), key.draw(made)] {
+    expect written_on(svg).filter(piece => piece.words.lower_ascii().contains(word)) == []
+  }
+}
+
 test "a key whose rival could spell a rude word is polite" {
   (seed, limit) = each((u64(747), 7), (2414, 5), (4286, 6))
   expect_polite_pages(puzzle.make(seed, limit))
