@@ -3,9 +3,10 @@
 import ./drawings { written_on }
 
 pub const listed_pieces = """
-  anal anus boner bum dago dik dildo dyke fag fak fap fart fuk gay homo jap jew jiz kike kok kum
-  kunt lesbo milf molest nazi neg nig paki pedo penis perv pimp pis porn pube puta rape semen shit
-  slut smut sod spaz sperm tard tit turd vag vulva wank wog wop
+  anal anus boner bum dago darki dik dildo dyke fag fak fap fart fuk gay homo injun jap jew jiz
+  kafir kike kok kum kunt lesbo milf molest moron nazi neg nig nude paki pedo penis perv pimp pis
+  porn pube pusi pussi pusy puta rape sambo semen shit slut smut sod spaz sperm tard tit turd vag
+  vulva wank wog wop yid
   """
 
 // Returns the words that have a listed piece in them, in capitals or not.
