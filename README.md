@@ -140,7 +140,7 @@ Only tested:
   that the key quotes. Each piece is tried, against a second copy of the list.
 - About sixty seeds' sheets, full and shortened, are byte for byte what they were before that list grew.
   Their keys are what they were before there were levels. Twelve seeds' graded pages are what they
-  were before there was `--ask`.
+  were before there was `--ask`, apart from three languages that could spell a rude piece.
 - Seed 579, which a careless search makes slow, takes under three times as long as seed 12.
 - What's printed at the top of either page makes the same puzzle again. A withheld question of your own
   isn't quoted there, since the sheet is the same without it.

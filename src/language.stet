@@ -49,9 +49,10 @@ const vowel_sets: List<Text> = ["aiu", "aeio", "aeiu", "aeiou", "aeiou"]
 
 // The sheet may be handed to children. This is a courtesy, and no list could be complete.
 const rude_pieces = """
-  anal anus boner bum dago dik dildo dyke fag fak fap fart fuk gay homo jap jew jiz kike kok kum
-  kunt lesbo milf molest nazi neg nig paki pedo penis perv pimp pis porn pube puta rape semen shit
-  slut smut sod spaz sperm tard tit turd vag vulva wank wog wop
+  anal anus boner bum dago darki dik dildo dyke fag fak fap fart fuk gay homo injun jap jew jiz
+  kafir kike kok kum kunt lesbo milf molest moron nazi neg nig nude paki pedo penis perv pimp pis
+  porn pube pusi pussi pusy puta rape sambo semen shit slut smut sod spaz sperm tard tit turd vag
+  vulva wank wog wop yid
   """
 
 fn pick<T: Copy>(edit rng: Rng, items: [T]) -> T {
