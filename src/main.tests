@@ -1,5 +1,5 @@
 // These tests run the real main on a simulated machine.
-import server/scenarios { CommandResult, read_file, run_command }
+import server/scenarios { CommandResult, check_concurrent, read_file, run_command }
 import ./drawings
 import ./rudeness { rude_words_on }
 import ./solver
@@ -25,12 +25,15 @@ test "without a seed, each run makes a new puzzle" with scenarios {
   })
 }
 
-// Returns the sheet and the key that a run with these arguments saves.
-fn saved_pages(arguments: Str) -> List<Text> {
-  run_command(arguments).stdout.lines().map(name => {
+// Returns what's now in the files that this run said it saved.
+fn pages_of(result: CommandResult) -> List<Text> {
+  result.stdout.lines().map(name => {
     read_file(name.trim_prefix("./")) else panic("{name} wasn't saved")
   })
 }
+
+// Returns the sheet and the key that a run with these arguments saves.
+fn saved_pages(arguments: Str) -> List<Text> { pages_of(run_command(arguments)) }
 
 fn printed_seed(svg: Str) -> Text {
   seeds = drawings.written_on(svg).filter_map(piece => copy piece.words.strip_prefix("Seed "))
@@ -285,4 +288,17 @@ test "I'm told if my own question is withheld, and the key says why" with scenar
     expect withheld.last_items(2).map(piece => piece.words)
       == ["The cat scared the sailors.", "The examples don’t show -po on two different stems."]
   })
+}
+
+test "a withheld question of mine leaves my earlier sheet alone" with scenarios {
+  with_tool(() => {
+    first = run_command("12 --max-examples 6 --ask 'The cat scares the sailors.'")
+    expect run_command("12 --max-examples 6 --ask 'The cat scared the sailors.'").exit_code == 0
+    expect pages_of(first).count(svg => svg.contains("The cat scares the sailors.")) == 2
+  })
+}
+
+test "two questions can be asked at once, in one folder" with scenarios {
+  set_time_limit(120s)
+  with_tool(() => check_concurrent("12 --ask 'The cat sleeps'", "12 --ask 'The cats sleep'"))
 }
