@@ -2,6 +2,7 @@
 import server/scenarios { CommandResult, check_concurrent, read_file, run_command }
 import ./drawings
 import ./rudeness { rude_words_on }
+import ./selection
 import ./solver
 
 fn with_tool(scene: fn()) {
@@ -301,4 +302,23 @@ test "a withheld question of mine leaves my earlier sheet alone" with scenarios 
 test "two questions can be asked at once, in one folder" with scenarios {
   set_time_limit(120s)
   with_tool(() => check_concurrent("12 --ask 'The cat sleeps'", "12 --ask 'The cats sleep'"))
+}
+
+// Every question that could be asked is tried, so that those which differ by a letter are compared.
+test "no two puzzles share a file name" (first_seed: u64, second_seed: u64, limits: [Size; 2]) {
+  set_time_limit(120s)
+  var taken = Set<Text>()
+  for seed in Set.of([first_seed, second_seed]) {
+    for level in levels_for(none) + levels_for(:all) {
+      made = puzzle.make(seed, level: level)
+      sentences = made.language.vocabulary.sentences().filter(each => selection.is_natural(each))
+      for max_examples in Set.of<Size?>([none, limits[0], limits[1]]) {
+        for ask in [none] + sentences.map(each => some(each.english())) {
+          name = file_name(made, Options { seed, out: none, max_examples, level: none, ask })
+          expect not taken.has(name) and not taken.has("{name}-key")
+          taken.extend([name, "{name}-key"])
+        }
+      }
+    }
+  }
 }
