@@ -39,6 +39,7 @@
 15. The key's answer to my own question says just what I asked. It's a test like any other for the
     rules above, and it leaves the examples and the other questions as they are.
 16. Without `--ask`, every page stays as it is, byte for byte.
+17. Two different puzzles never get the same file name.
 
 ## Other rules
 - A rival grammar doesn't know where the words split. It's a choice of rules *and* a spelling for each
@@ -71,9 +72,11 @@
   If a limit leaves several levels without a test, one message names them all.
 - The sentence for `--ask` is checked before the limit on examples. A word that the language lacks is
   reported before any other mistake, in small letters. A noun's singular and plural are the same noun.
-- An unfair `--ask` sentence is withheld as any test is. The pages are saved with "-ask" in their
-  names, the sheet is the one without `--ask`, and the key lists the sentence once, with its reason.
-  It's counted in the message about withheld tests, and a second message says that it's one of them.
+- An unfair `--ask` sentence is withheld as any test is. The sheet is the one without `--ask`, and
+  the key lists the sentence once, with its reason. It's counted in the message about withheld tests,
+  and a second message says that it's one of them.
+- With `--ask`, the file names end in "-ask" and the sentence's words, in small letters, each after a
+  hyphen and with no full stop. That's so however it's typed, and even if it's withheld.
 - An `--ask` sentence that's an example, or the answer to a question into English, is refused with
   exit code 2. One that repeats a question out of English gives nothing away, so it's asked again.
 - Words use only the letters a to z. No stem contains another stem or an ending.

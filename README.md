@@ -49,8 +49,9 @@ key stars each rule that the examples don't settle in full.
 ## A question of your own
 
 `--ask SENTENCE` adds a last question into the language, and the key answers it. The examples and the
-other questions stay as they are, and the files' names gain "-ask". It needs a seed, and works with
-`--max-examples` and any one level, but not `--level all`.
+other questions stay as they are. It needs a seed, and works with `--max-examples` and any one level,
+but not `--level all`. The files' names gain "-ask" and the sentence's words, as in
+puzzle-12-ask-the-cats-sleep.svg, so each question has its own pages.
 
 The sentence uses the words in the key's dictionary: a subject, a verb in any tense, and an object if
 the verb takes one, with at most one adjective and no noun twice. Capitals, extra spaces and a missing
@@ -127,6 +128,7 @@ Only tested:
 - A close contrast is what NOTES.md says, and each example has one.
 - A minimal pair is what NOTES.md says, a hint names the first one, and a missing clue names the test's
   first such ending. These are compared with a separate model.
+- No two puzzles share a file name, and two questions can be asked at once in one folder.
 - `--level all` saves what three runs would, or else nothing, and suggests the smallest limit that works.
 - A seed makes a puzzle at all, with six different tests, and none withheld unless you limit the
   examples. The examples chosen under a limit may settle fewer tests than others would.

@@ -81,7 +81,7 @@ fn file_name(made: Puzzle, options: Options) -> Text {
   var name = "puzzle-{made.seed}"
   if made.level is some(level) { name.add("-{level.name}") }
   if options.max_examples is some(limit) { name.add("-max{limit}") }
-  if options.ask is not none { name.add("-ask") }
+  if options.ask is some(typed) { name.add("-ask-{reading.words_of(typed).join("-")}") }
   name
 }
 

@@ -1,5 +1,7 @@
 // These tests run the real main on a simulated machine.
-import server/scenarios { CommandResult, check_concurrent, read_file, run_command }
+import server/scenarios {
+  CommandResult, check_concurrent, count_files_containing, read_file, run_command, write_file,
+}
 import ./drawings
 import ./rudeness { rude_words_on }
 import ./selection
@@ -194,34 +196,34 @@ test "nothing is saved if any level has no test, and the suggestion suits all th
   })
 }
 
-test "my own question is on both pages, whose names gain -ask" with scenarios {
+test "my own question is on both pages, whose names have its words" with scenarios {
   set_time_limit(120s)
   with_tool(() => {
     (arguments, name, letter, english, stderr) = each(
       (
         "12 --ask 'The sailors will scare the tiny cat.'",
-        "./puzzle-12-ask",
+        "./puzzle-12-ask-the-sailors-will-scare-the-tiny-cat",
         "G",
         "The sailors will scare the tiny cat.",
         "",
       ),
       (
         "12 --level easy --ask ' the GHOSTS  will find the tiger' -o club",
-        "club/puzzle-12-easy-ask",
+        "club/puzzle-12-easy-ask-the-ghosts-will-find-the-tiger",
         "G",
         "The ghosts will find the tiger.",
         "",
       ),
       (
         "12 --level hard --ask 'The children will tickle the clever frog.'",
-        "./puzzle-12-hard-ask",
+        "./puzzle-12-hard-ask-the-children-will-tickle-the-clever-frog",
         "G",
         "The children will tickle the clever frog.",
         "",
       ),
       (
         "12 --max-examples 6 --ask 'The cat scares the sailors.'",
-        "./puzzle-12-max6-ask",
+        "./puzzle-12-max6-ask-the-cat-scares-the-sailors",
         "E",
         "The cat scares the sailors.",
         "decode: withheld 2 of the tests; the key says why\n",
@@ -254,7 +256,7 @@ test "a sentence that can't be asked saves nothing, and the message says why" wi
 
     expect run_command("12 --ask '{typed}'")
       == CommandResult { exit_code: 2, stderr: "decode: --ask: {why}\n" }
-    expect read_file("puzzle-12-ask.svg") is none and read_file("puzzle-12-ask-key.svg") is none
+    expect count_files_containing("<svg") == 0
   })
 }
 
@@ -279,6 +281,8 @@ test "I'm told if my own question is withheld, and the key says why" with scenar
   with_tool(() => {
     arguments = "12 --max-examples 6 --ask 'The cat scared the sailors.'"
     result = run_command(arguments)
+    name = "./puzzle-12-max6-ask-the-cat-scared-the-sailors"
+    expect result.stdout == "{name}.svg\n{name}-key.svg\n"
     expect result.exit_code == 0
       and result.stderr.lines() == [
         "decode: withheld 3 of the tests; the key says why",
@@ -296,6 +300,19 @@ test "a withheld question of mine leaves my earlier sheet alone" with scenarios 
     first = run_command("12 --max-examples 6 --ask 'The cat scares the sailors.'")
     expect run_command("12 --max-examples 6 --ask 'The cat scared the sailors.'").exit_code == 0
     expect pages_of(first).count(svg => svg.contains("The cat scares the sailors.")) == 2
+  })
+}
+
+test "however a question is typed, asking it again replaces its own pages" with scenarios {
+  with_tool(() => {
+    typed = each("The cats sleep.", "  the CATS   sleep", "THE\tcats\u{a0}sleep . ")
+    name = "puzzle-12-ask-the-cats-sleep"
+    pages = saved_pages("12 --ask 'The cats sleep'")
+    for end in [".svg", "-key.svg"] { write_file("{name}{end}", "<svg/>") }
+
+    again = run_command("12 --ask '{typed}'")
+    expect again == CommandResult { stdout: "./{name}.svg\n./{name}-key.svg\n" }
+    expect pages_of(again) == pages and count_files_containing("<svg") == 2
   })
 }
 

@@ -18,7 +18,7 @@ while read -r name; do test -s "$name"; done < names
 
 # A sentence may be nearly as long as an argument can be.
 "$PROGRAM" 12 --ask "The cat$(printf '%130000s' '')sleeps" -o first > /dev/null
-grep -q '>The cat sleeps.<' first/puzzle-12-ask.svg
+grep -q '>The cat sleeps.<' first/puzzle-12-ask-the-cat-sleeps.svg
 code=0
 "$PROGRAM" 12 --ask "$(yes 'the cat' | head -n 16000) dog" -o refused 2> err || code=$?
 test "$code" = 2
