@@ -339,3 +339,25 @@ test "no two puzzles share a file name" (first_seed: u64, second_seed: u64, limi
     }
   }
 }
+
+test "an option that's given twice is named, and nothing is saved" with scenarios {
+  with_tool(() => {
+    (twice, option) = each(
+      ("--ask 'The cat sleeps' --ask 'The cats sleep'", "--ask"),
+      ("--ask 'The cat sleeps' --level easy --ask='The cat sleeps'", "--ask"),
+      ("--level easy --level hard", "--level"),
+      ("--level=all --level all", "--level"),
+      ("--max-examples 6 --max-examples 40", "--max-examples"),
+      ("--max-examples 6 --max-examples=6", "--max-examples"),
+      ("--out club --out class", "--out"),
+      ("-o club --out=club", "--out"),
+      ("--out club -oclass", "-o"),
+      ("-o club -o club", "-o"),
+    )
+
+    result = run_command("12 {twice}")
+    expect result.exit_code == 2 and result.stdout == ""
+    expect result.stderr.contains("{option} was given twice")
+    expect count_files_containing("<svg") == 0
+  })
+}
