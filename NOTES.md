@@ -87,6 +87,7 @@
 - The key never quotes a rival's rude word. It gives another rival's objection instead, or if they're
   all rude, just says that another grammar "says it in other words".
 - No stem is one of the English words that puzzles use, such as "dog".
+- The message about a repeated option gives its long name, so a second `-o` is reported as `--out`.
 - A seed is a whole number from 0 to 2^64 - 1. Saving a puzzle again replaces its files.
 - Pages are A4, with no option for other paper. A key with many examples or withheld tests is shrunk
   to fit, and so is a sheet that has no room for the `--ask` question.

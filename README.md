@@ -22,7 +22,8 @@ that explains the grammar and splits each word into labeled parts. Seed 12 begin
 Without `-o` it saves in the working folder. Open the files in a browser to print them, on A4 or
 scaled to fit. The exit code is 1 if `--max-examples` leaves no fair test, 2 for a wrong command line,
 and 3 if a page can't be saved. The files' names are printed once all are saved. With
-`--level all`, a limit that leaves any level without a test saves nothing.
+`--level all`, a limit that leaves any level without a test saves nothing. An option that's given
+twice makes the command line wrong, even if both values are the same.
 
 Words and names avoid a fixed list of rude pieces. No list is complete, so a sheet is still worth
 reading before it's handed out.

@@ -121,7 +121,7 @@ fn run(options: Options) {
 }
 
 fn main() -> u8 {
-  options = cli.read<Options>("decode") catch e { return cli.report(e) }
+  options = cli.read<Options>("decode", reject_repeats: true) catch e { return cli.report(e) }
   run(options) catch e {
     return match e {
       LimitTooLow(failure) => io.report(

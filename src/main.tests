@@ -351,13 +351,12 @@ test "an option that's given twice is named, and nothing is saved" with scenario
       ("--max-examples 6 --max-examples=6", "--max-examples"),
       ("--out club --out class", "--out"),
       ("-o club --out=club", "--out"),
-      ("--out club -oclass", "-o"),
-      ("-o club -o club", "-o"),
+      ("--out club -oclass", "--out"),
+      ("-o club -o club", "--out"),
     )
 
-    result = run_command("12 {twice}")
-    expect result.exit_code == 2 and result.stdout == ""
-    expect result.stderr.contains("{option} was given twice")
+    expect run_command("12 {twice}")
+      == CommandResult { exit_code: 2, stderr: "decode: {option} was given twice (see --help)\n" }
     expect count_files_containing("<svg") == 0
   })
 }
