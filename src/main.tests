@@ -260,6 +260,22 @@ test "a sentence that can't be asked saves nothing, and the message says why" wi
   })
 }
 
+test "a question that's already on the sheet is named by its letter there" with scenarios {
+  with_tool(() => {
+    (arguments, letter) = each(
+      ("12 --ask 'The tigers will sleep.'", "D"),
+      ("12 --max-examples 6 --ask 'the tigers will sleep'", "C"),
+    )
+
+    expect run_command(arguments) == CommandResult {
+      exit_code: 2,
+      stderr: "decode: --ask: question {letter} already asks this\n",
+    }
+
+    expect count_files_containing("<svg") == 0
+  })
+}
+
 test "--ask needs a seed, one level and a sentence, whatever the limit" with scenarios {
   with_tool(() => {
     result = run_command(
