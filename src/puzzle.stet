@@ -53,6 +53,9 @@ pub type Puzzle {
   claim solver.is_grammatical(@language.grammar, @tests)
   claim solver.is_grammatical(@language.grammar, @withheld.map(each => each.test))
 
+  // No sentence is tested twice.
+  claim @tests.all_distinct(test => test.sentence)
+
   // No test is an example, in either language.
   claim every test in @tests {
     every example in @examples {
@@ -177,6 +180,7 @@ fn pose(
   proved require solver.is_grammatical(tongue.grammar, examples)
   proved require solver.is_grammatical(tongue.grammar, candidates)
   proved require every test in candidates { not examples.has(test) }
+  proved require candidates.all_distinct(test => test.sentence)
 
   claim result.seed == seed and identical(result.language, tongue) and result.examples == examples
   claim result.level == level and not result.has_own_test
@@ -287,6 +291,9 @@ fn deal(tests: [Pair]) -> List<Question> {
 
   // None is asked twice, since asking it both ways would give its answer away.
   claim result.size == tests.size
+  claim if tests.all_distinct(test => test.sentence) {
+    result.all_distinct(question => question.answer.sentence)
+  }
 
   var questions = List<Question>()
   for direction in [Direction.into_english, :from_english] {
@@ -296,6 +303,10 @@ fn deal(tests: [Pair]) -> List<Question> {
 
       // Each direction takes every second test.
       invariant questions.size == before.size + at / 2
+      invariant every done in before.size..questions.size {
+        questions[done].answer == tests[2 * (done - before.size) + Int(direction)]
+      }
+
       invariant every done in 0..min(at, tests.size) {
         if done % 2 == Int(direction) {
           any question in questions { question.answer == tests[done] }
@@ -323,6 +334,9 @@ pub fn Puzzle.questions(self) -> List<Question> {
   }
 
   claim result.size == @tests.size
+
+  // No sentence is asked twice, whether in the same direction or in both.
+  claim result.all_distinct(question => question.answer.sentence)
 
   // The user's own comes after those that there would be without it.
   claim match @own_test() {

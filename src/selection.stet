@@ -36,21 +36,34 @@ fn part_count(rules: Rules, pair: Pair) -> Int {
   rules.shapes(pair.sentence).sum(shape => shape.size)
 }
 
+// No test is an easy contrast with another.
+fn is_varied(tests: [Pair]) -> Bool {
+  claim if result { tests.all_distinct(test => test.sentence) }
+
+  for at, test in tests {
+    for other_at, other in tests {
+      if at != other_at and contrast.changes(test.sentence, other.sentence) <= easy_changes {
+        return false
+      }
+    }
+  }
+
+  true
+}
+
 // Returns varied tests that together use the whole language, with the shortest first.
 pub fn choose_tests(edit rng: Rng, truth: Grammar, pool: [Pair]) -> List<Pair> {
   claim every test in result { pool.has(test) }
+  claim result.all_distinct(test => test.sentence)
 
   intransitive = pool.filter(pair => pair.sentence.object is none)
   transitive = pool.filter(pair => pair.sentence.object is not none)
   loop {
     var tests = rng.sample(intransitive, intransitive_test_count)
     tests.append(rng.sample(transitive, test_count - intransitive_test_count))
-    is_varied = tests.all(
-      a => tests.all(b => a == b or contrast.changes(a.sentence, b.sentence) > easy_changes)
-    )
     has_plain_tests =
       tests.count(test => test.words.size == if test.sentence.object is none { 2 } else { 3 }) >= 2
-    if is_varied
+    if is_varied(tests)
         and has_plain_tests
         and fairness.parts_of(truth.rules, tests).size == truth.lexicon.size {
       return tests.sorted_by(test => part_count(truth.rules, test))
