@@ -1,10 +1,7 @@
 # Notes
 
 ## Open questions
-- Should `--ask` be able to pose a sentence that the examples don't settle? Its ticket asks for any
-  sentence in the language's words, and keeps the examples as they are, but doesn't set aside rules 1,
-  2, 5 and 12. So they win: an unfair sentence is withheld, and one whose answer is on the sheet is
-  refused.
+None.
 
 ## Rules that must always hold
 1. No test has two defensible answers: every grammar in the repertoire that fits the examples
@@ -37,9 +34,11 @@
     examples would get a different line there, or none. An unshown ending could have any spelling.
 14. Levels don't change a byte of either page of an ungraded puzzle.
 15. The key's answer to my own question says just what I asked. It's a test like any other for the
-    rules above, and it leaves the examples and the other questions as they are.
+    rules above, so it's withheld if it's unfair, and refused if its answer is on the sheet. It leaves
+    the examples and the other questions as they are.
 16. Without `--ask`, every page stays as it is, byte for byte.
 17. Two different puzzles never get the same file name.
+18. No sheet asks the same sentence twice, in either direction.
 
 ## Other rules
 - A rival grammar doesn't know where the words split. It's a choice of rules *and* a spelling for each
@@ -78,7 +77,9 @@
 - With `--ask`, the file names end in "-ask" and the sentence's words, in small letters, each after a
   hyphen and with no full stop. That's so however it's typed, and even if it's withheld.
 - An `--ask` sentence that's an example, or the answer to a question into English, is refused with
-  exit code 2. One that repeats a question out of English gives nothing away, so it's asked again.
+  exit code 2. So is one that the sheet already poses as a question into the language, with "question
+  D already asks this". The letter is the one on that sheet, at that level and limit. A sentence that's
+  one of the puzzle's withheld tests isn't refused, but stays withheld.
 - Words use only the letters a to z. No stem contains another stem or an ending.
 - The rude list is `rude_pieces` in src/language.stet. A language is spelled afresh if its name, or
   one of its stems followed by up to two of its endings, has one of those pieces.

@@ -63,6 +63,7 @@ Your question has to be as fair as the others:
   happens to a few sentences in a hundred, and far more often in a shortened puzzle.
 - If it's an example, or the answer to a question into English, the sheet would give it away. Nothing
   is saved, and the exit code is 2.
+- If it's already a question into the language, it's refused in the same way, with that one's letter.
 
 ## How a puzzle is made
 
@@ -91,6 +92,7 @@ Proved, for every puzzle that's made, where a question of your own counts as a t
 - **Every stem and ending in a test is in the examples,** and each ending is on two different stems.
 - **A graded test has the clues** that "Levels" describes.
 - **No test is an example,** in either language.
+- **No sentence is asked twice,** in the same direction or in both.
 - **Every sentence follows the language's grammar:** the examples, the tests and the withheld tests.
 - **A test is withheld only if it fails one of the first three points, and the reason is true.**
 - **A graded language keeps to its level,** and a limit doesn't change the language.
@@ -105,7 +107,7 @@ Proved, for every puzzle that's made, where a question of your own counts as a t
   Unless it's withheld, it's the last question into the language. Adding it to a puzzle doesn't change
   the language, the examples or the other questions.
 - Any sentence that a puzzle could use in that language is understood. It's refused just if it's an
-  example or the answer to a question into English.
+  example or one of the sheet's questions, in either direction.
 - There's at least one test, and no more examples than the limit.
 - Each posed test becomes a question, and there are no other questions.
 - Of the drafts that are compared for a shortened puzzle, the one picked has the most tests within the
@@ -136,6 +138,7 @@ Only tested:
 - The English has the right form of every noun and verb, and no two meanings share a sentence.
 - `--ask` ignores just what it should, refuses a word that the language lacks, two adjectives or a noun
   twice, and says what's wrong. Your question gets the next letter, and a withheld one is listed once.
+  A repeated question is refused with the letter that it has on that sheet.
 - The pages are right. The tests read back the sheet's sentences, and the key's tiles, labels, rules,
   dictionary and reasons for withholding. Withheld tests are read back as answers are. How the pages
   look isn't tested, beyond their size and margins, and the colors and spacing of the key's rows.

@@ -352,14 +352,15 @@ pub fn Puzzle.questions(self) -> List<Question> {
   questions
 }
 
-// The sheet has the sentence in the invented language, so it would give the answer away.
-pub type AlreadyShown = as_example(number: Int) | as_question(letter: Text)
+// The sheet already has the sentence.
+pub type AlreadyShown = as_example(number: Int) | as_question(letter: Text, direction: Direction)
 
 pub AlreadyShown is Shown {
   fn text(self) -> LogLine {
     match self {
       :as_example(number) => "example {number} would give the answer away"
-      :as_question(letter) => "question {letter} would give the answer away"
+      :as_question(letter, :into_english) => "question {letter} would give the answer away"
+      :as_question(letter, :from_english) => "question {letter} already asks this"
     }
   }
 }
@@ -370,11 +371,8 @@ pub fn Puzzle.ask(self, asked: Sentence) -> Puzzle uses nothing {
   require @own_test() is none
   proved require is_well_formed(asked)
 
-  // It's refused just if the sheet already has it in the invented language.
-  claim fails
-    == (@examples.any(example => example.sentence == asked)
-      or @questions()
-        .any(each => each.direction == :into_english and each.answer.sentence == asked))
+  // It's refused just if the sheet already has it, in either language.
+  claim fails == (@examples + @tests).any(pair => pair.sentence == asked)
 
   claim if succeeds {
     result.seed == @seed
@@ -401,8 +399,8 @@ pub fn Puzzle.ask(self, asked: Sentence) -> Puzzle uses nothing {
   }
 
   for question in @questions() {
-    if question.direction == :into_english and question.answer.sentence == asked {
-      fail AlreadyShown.as_question(question.letter)
+    if question.answer.sentence == asked {
+      fail AlreadyShown.as_question(question.letter, question.direction)
     }
   }
 

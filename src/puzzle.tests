@@ -141,8 +141,7 @@ test "my own question comes last, or is withheld or refused, and the rest stays 
   plain = shortened_puzzle(seed, limit, level)
   asked = samples.sample_sentence(plain, choice)
   answer = Pair { sentence: asked, words: plain.language.say(asked) }
-  into_english = plain.questions().filter(question => question.direction == :into_english)
-  if plain.examples.has(answer) or into_english.any(question => question.answer == answer) {
+  if plain.examples.has(answer) or plain.tests.has(answer) {
     expect plain.ask(asked) fails _
     return
   }
@@ -175,12 +174,13 @@ test "asking for a test that's withheld changes nothing" {
   expect plain.ask(plain.withheld[each(0, 1)].test.sentence) == plain
 }
 
-test "my own question is refused just if the sheet has its answer" {
+test "my own question is refused if the sheet already has it, in either language" {
   plain = make(12)
   expect ask_in_english(plain, "The frog sleeps.") fails :as_example(1)
   expect ask_in_english(plain, "The tiger scares the clever frogs.") fails :as_example(8)
-  expect ask_in_english(plain, "The tiny tigers scared the cat.") fails :as_question("C")
-
-  // This is question D, whose answer is only in the key.
-  expect ask_in_english(plain, "The tigers will sleep.").questions().size == 7
+  expect ask_in_english(plain, "The tiny tigers scared the cat.") fails :as_question(
+    "C",
+    :into_english,
+  )
+  expect ask_in_english(plain, "The tigers will sleep.") fails :as_question("D", :from_english)
 }

@@ -59,7 +59,7 @@ pub fn ask_in_english(made: Puzzle, typed: Str) -> Puzzle {
   made.ask(reading.read_sentence(made.language.vocabulary, typed))
 }
 
-// Returns the puzzle as it was, if it already shows the chosen sentence's answer.
+// Returns the puzzle as it was, if it already has the chosen sentence.
 pub fn with_sample_question(made: Puzzle, choice: u16) -> Puzzle {
   made.ask(sample_sentence(made, choice)) catch puzzle.AlreadyShown(_) { made }
 }

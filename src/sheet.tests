@@ -133,6 +133,22 @@ test "my own question is the last into the language, with the next letter and a 
   expect not after.contains("tikebo fegi disra")
 }
 
+test "repeating a question is refused, with the letter that it has on that sheet" (
+  seed: u64,
+  limit: Limit?,
+  level: Level?,
+) {
+  set_time_limit(120s)
+  plain = shortened_puzzle(seed, limit, level)
+  svg = draw(plain)
+  for test in plain.tests {
+    english = test.sentence.english()
+    expect plain.ask(test.sentence) fails :as_question(letter, direction)
+      and after_marker(svg, letter)[0]
+        == if direction == :from_english { english } else { test.words.join(" ") }
+  }
+}
+
 test "my own question gets the heading, if no other is into the language" {
   plain = puzzle.make(12, 6, :easy)
   expect not draw(plain).contains("Translate into Ratilhu")
