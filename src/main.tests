@@ -111,6 +111,15 @@ test "nothing is saved if every test would be withheld" with scenarios {
   })
 }
 
+test "the advice on a limit names the seed" with scenarios {
+  with_tool(() => {
+    expect run_command("12 --max-examples 1") == CommandResult {
+      exit_code: 1,
+      stderr: "decode: every test would be withheld; seed 12 needs --max-examples 3 or more\n",
+    }
+  })
+}
+
 test "a wrong command line is refused" with scenarios {
   with_tool(() => {
     expect run_command(each("-1", "seven", "18446744073709551616", "1 --max-examples -1")).exit_code
