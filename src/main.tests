@@ -120,6 +120,22 @@ test "the advice on a limit names the seed" with scenarios {
   })
 }
 
+test "the advice on a limit is all that I need to make that puzzle" with scenarios {
+  set_time_limit(120s)
+  with_tool(() => {
+    given = each("", "18446744073709551615")
+    level = each("", "--level easy", "--level medium", "--level hard", "--level all")
+    advice = run_command("{given} {level} --max-examples 0")
+    numbers = advice.stderr.words().filter_map(word => word.to_u64())
+    expect advice.exit_code == 1 and numbers.size == 2
+
+    (seed, limit) = (numbers[0], numbers[1])
+    expect given == "" or given == "{seed}"
+    expect run_command("{seed} {level} --max-examples 0") == advice
+    expect run_command("{seed} {level} --max-examples {limit}").exit_code == 0
+  })
+}
+
 test "a wrong command line is refused" with scenarios {
   with_tool(() => {
     expect run_command(each("-1", "seven", "18446744073709551616", "1 --max-examples -1")).exit_code
