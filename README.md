@@ -22,7 +22,8 @@ that explains the grammar and splits each word into labeled parts. Seed 12 begin
 Without `-o` it saves in the working folder. Open the files in a browser to print them, on A4 or
 scaled to fit. The exit code is 1 if `--max-examples` leaves no fair test, 2 for a wrong command line,
 and 3 if a page can't be saved. The files' names are printed once all are saved. With
-`--level all`, a limit that leaves any level without a test saves nothing. An option that's given
+`--level all`, a limit that leaves any level without a test saves nothing. The message about a limit
+that's too low names the seed, even one that was drawn, and a limit that works. An option that's given
 twice makes the command line wrong, even if both values are the same.
 
 Words and names avoid a fixed list of rude pieces. No list is complete, so a sheet is still worth
@@ -133,6 +134,7 @@ Only tested:
   first such ending. These are compared with a separate model.
 - No two puzzles share a file name, and two questions can be asked at once in one folder.
 - `--level all` saves what three runs would, or else nothing, and suggests the smallest limit that works.
+- The seed and the limit that a message suggests do make a puzzle, and a repeated option saves nothing.
 - A seed makes a puzzle at all, with six different tests, and none withheld unless you limit the
   examples. The examples chosen under a limit may settle fewer tests than others would.
 - The English has the right form of every noun and verb, and no two meanings share a sentence.

@@ -42,7 +42,7 @@ table levels_for(choice: LevelChoice?) -> List<Level?> {
 }
 
 // The limit leaves these levels without a test, and `fewest_examples` would do for all of them.
-data LimitTooLow { refused: List<Level?>, fewest_examples: Size }
+data LimitTooLow { seed: u64, refused: List<Level?>, fewest_examples: Size }
 
 // A mistake in the sentence is found first, since a higher limit wouldn't mend it.
 fn make_one(seed: u64, max_examples: Size?, level: Level?, ask: Text?) -> Puzzle {
@@ -72,7 +72,7 @@ fn make_each(seed: u64, max_examples: Size?, wanted: [Level?], ask: Text?) -> Li
     puzzles.push(made)
   }
 
-  if not refused.is_empty() { fail LimitTooLow { refused, fewest_examples } }
+  if not refused.is_empty() { fail LimitTooLow { seed, refused, fewest_examples } }
   puzzles
 }
 
@@ -126,7 +126,7 @@ fn main() -> u8 {
     return match e {
       LimitTooLow(failure) => io.report(
         1,
-        "{prefix(failure.refused)} every test would be withheld; this seed needs --max-examples {failure.fewest_examples} or more",
+        "{prefix(failure.refused)} every test would be withheld; seed {failure.seed} needs --max-examples {failure.fewest_examples} or more",
       )
       reading.Mistake(mistake) => io.report(2, "decode: --ask: {mistake}")
       puzzle.AlreadyShown(shown) => io.report(2, "decode: --ask: {shown}")

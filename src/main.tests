@@ -104,7 +104,7 @@ test "nothing is saved if every test would be withheld" with scenarios {
   with_tool(() => {
     expect run_command("1 --max-examples 2") == CommandResult {
       exit_code: 1,
-      stderr: "decode: every test would be withheld; this seed needs --max-examples 5 or more\n",
+      stderr: "decode: every test would be withheld; seed 1 needs --max-examples 5 or more\n",
     }
 
     expect read_file("puzzle-1-max2.svg") is none
@@ -214,7 +214,7 @@ test "nothing is saved if any level has no test, and the suggestion suits all th
     (limit, refused) = each((1, "easy, medium, hard"), (3, "medium"))
     expect run_command("12 --level all --max-examples {limit}") == CommandResult {
       exit_code: 1,
-      stderr: "decode: {refused}: every test would be withheld; this seed needs --max-examples 4 or more\n",
+      stderr: "decode: {refused}: every test would be withheld; seed 12 needs --max-examples 4 or more\n",
     }
 
     expect Level.all.all(level => read_file("puzzle-12-{level.name}-max{limit}.svg") is none)
