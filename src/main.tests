@@ -73,6 +73,7 @@ test "a seed whose first spelling is rude saves polite pages" with scenarios {
       ("1007", "./puzzle-1007"),
       ("1468", "./puzzle-1468"),
       ("1750", "./puzzle-1750"),
+      ("54084", "./puzzle-54084"),
     )
 
     expect run_command(arguments) == CommandResult { stdout: "{name}.svg\n{name}-key.svg\n" }

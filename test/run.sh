@@ -24,6 +24,12 @@ code=0
 test "$code" = 2
 grep -q 'no word for "dog"' err
 
+# The longest seed, level and limit leave room in a file's name for a long question.
+"$PROGRAM" 18446744073709551615 --level medium --max-examples 72057594037927936 \
+  --ask "The clever kings will greet the goats." -o first > /dev/null
+name=puzzle-18446744073709551615-medium-max72057594037927936
+test -s "first/$name-ask-the-clever-kings-will-greet-the-goats-key.svg"
+
 # Every page is well-formed XML.
 python3 -c 'import sys, xml.dom.minidom; [xml.dom.minidom.parse(name) for name in sys.argv[1:]]' first/*.svg
 
