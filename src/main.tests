@@ -7,9 +7,7 @@ import ./rudeness { rude_words_on }
 import ./selection
 import ./solver
 
-fn with_tool(scene: fn()) {
-  scenarios.run(main, autostart: false, files: [("taken", "")], scene)
-}
+fn with_tool(scene: fn()) { scenarios.run(main, autostart: false, scene) }
 
 test "a seed's pages are saved, and their names printed" with scenarios {
   with_tool(() => {
@@ -146,8 +144,11 @@ test "a wrong command line is refused" with scenarios {
 
 test "a folder that can't be made is reported" with scenarios {
   with_tool(() => {
+    contents = each("", "not a folder\n")
+    write_file("taken", contents)
     result = run_command("7 -o taken")
     expect result.exit_code == 3 and result.stdout == "" and result.stderr.contains("taken")
+    expect read_file("taken") == contents and count_files_containing("<svg") == 0
   })
 }
 
@@ -278,10 +279,19 @@ test "a sentence that can't be asked saves nothing, and the message says why" wi
       ("The cat sleeps the frog.", `"sleep" takes no object`),
       ("The frog sleeps.", "example 1 would give the answer away"),
       ("The cats sneeze.", "question A would give the answer away"),
+      ("the cats sneeze", "question A would give the answer away"),
     )
 
     expect run_command("12 --ask '{typed}'")
       == CommandResult { exit_code: 2, stderr: "decode: --ask: {why}\n" }
+    expect count_files_containing("<svg") == 0
+  })
+}
+
+test "a mistake in my sentence is reported before a limit that's too low" with scenarios {
+  with_tool(() => {
+    expect run_command("12 --max-examples 0 --ask 'The cat scares.'")
+      == CommandResult { exit_code: 2, stderr: "decode: --ask: \"scare\" needs an object\n" }
     expect count_files_containing("<svg") == 0
   })
 }
@@ -334,6 +344,35 @@ test "I'm told if my own question is withheld, and the key says why" with scenar
     withheld = drawings.under_heading(saved_pages(arguments)[1], "Withheld from the sheet")
     expect withheld.last_items(2).map(piece => piece.words)
       == ["The cat scared the sailors.", "The examples don’t show -po on two different stems."]
+  })
+}
+
+test "I'm told if my own question is withheld from a full puzzle, and at which level"
+    with scenarios {
+  with_tool(() => {
+    name = "./puzzle-2-medium-ask-the-poet-carried-the-happy-sailors"
+    result = run_command("2 --level medium --ask 'The poet carried the happy sailors.'")
+    expect result.exit_code == 0 and result.stdout == "{name}.svg\n{name}-key.svg\n"
+    expect result.stderr.lines() == [
+      "decode: medium: withheld 1 of the tests; the key says why",
+      "decode: medium: the --ask sentence is withheld, so it isn't on the sheet",
+    ]
+  })
+}
+
+test "asking for a test that's already withheld counts it and lists it once" with scenarios {
+  with_tool(() => {
+    name = "./puzzle-12-max6-ask-the-tiny-tigers-scared-the-cat"
+    result = run_command("12 --max-examples 6 --ask 'The tiny tigers scared the cat.'")
+    expect result.exit_code == 0 and result.stdout == "{name}.svg\n{name}-key.svg\n"
+    expect result.stderr.lines() == [
+      "decode: withheld 2 of the tests; the key says why",
+      "decode: the --ask sentence is withheld, so it isn't on the sheet",
+    ]
+
+    pages = pages_of(result)
+    expect pages[1].count("The tiny tigers scared the cat.") == 1
+    expect pages == saved_pages("12 --max-examples 6")
   })
 }
 
@@ -392,6 +431,7 @@ test "an option that's given twice is named, and nothing is saved" with scenario
       ("--max-examples 6 --max-examples 40", "--max-examples"),
       ("--max-examples 6 --max-examples=6", "--max-examples"),
       ("--out club --out class", "--out"),
+      ("-o club --out club", "--out"),
       ("-o club --out=club", "--out"),
       ("--out club -oclass", "--out"),
       ("-o club -o club", "--out"),
