@@ -1,10 +1,10 @@
 // Puts a puzzle together from a seed, with just enough examples and only fair tests.
 import ./clues { Clue }
-import ./contrast
 import ./fairness { Doubt, Evidence }
 import ./grammar { Ending, Grammar, Rules }
 import ./language { Language }
 import ./levels { Level }
+import ./pruning
 import ./selection
 import ./sentence { Sentence, is_well_formed }
 import ./solver { Pair }
@@ -63,95 +63,8 @@ pub type Puzzle {
     }
   }
 
-// The example has one of these to be compared with.
-spec fn has_contrast(examples: [Pair], example: Pair) -> Bool {
-  any other in examples {
-    other.sentence != example.sentence
-      and contrast.changes(example.sentence, other.sentence) <= contrast.easy_changes
-  }
-}
-
-// Without the example at `at`, some test would be unfair, or another example would lose its only
-// close contrast.
-spec fn is_needed(rules: Rules, examples: [Pair], tests: [Pair], level: Level?, at: Int) -> Bool {
-  require 0 <= at < examples.size
-
-  fewer = examples.without(at)
-  (any test in tests { not fairness.is_fair(rules, fewer, test, level) }) or any example in fewer {
-    has_contrast(examples, example) and not has_contrast(fewer, example)
-  }
-}
-
-spec fn has_no_padding(puzzle: Puzzle) -> Bool {
-  every at in 0..puzzle.examples.size {
-    is_needed(puzzle.language.grammar.rules, puzzle.examples, puzzle.tests, puzzle.level, at)
-  }
-}
-
 // So few examples were allowed that every test had to be withheld.
 pub data NoFairTest { fewest_examples: Size }
-
-fn is_enough(rules: Rules, examples: [Pair], tests: [Pair], level: Level?) -> Bool {
-  claim result == every test in tests { fairness.is_fair(rules, examples, test, level) }
-
-  // The search is slowest when the examples show too little, which is quick to see.
-  if tests.any(test => fairness.unshown_part(rules, examples, test) is not none) { return false }
-
-  evidence = Evidence(examples)
-  tests.all(test => evidence.doubt(rules, test, level) is none)
-}
-
-fn isolated_count(examples: [Pair]) -> Int {
-  claim result == examples.count(example => not has_contrast(examples, example))
-
-  contrast.isolated_count(examples.map(example => example.sentence))
-}
-
-// An example that logic could do without is still kept if it's the only contrast for another. The
-// early examples are the plainest, so this tries the latest first.
-fn find_spare(rules: Rules, examples: [Pair], tests: [Pair], level: Level?) -> Int? {
-  claim if result is none {
-    every at in 0..examples.size { is_needed(rules, examples, tests, level, at) }
-  }
-
-  claim if result is some(at) {
-    0 <= at < examples.size
-      and every test in tests { fairness.is_fair(rules, examples.without(at), test, level) }
-  }
-
-  for at in reverse 0..examples.size {
-    fewer = examples[..at] + examples[at + 1..]
-    if isolated_count(fewer) <= isolated_count(examples) and is_enough(rules, fewer, tests, level) {
-      return at
-    }
-  }
-
-  none
-}
-
-// A later contrast can do an earlier one's work, so this drops those that no fair test needs.
-fn just_enough(rules: Rules, chosen: Evidence, tests: [Pair], level: Level?) -> List<Pair> {
-  claim every example in result { chosen.examples.has(example) }
-  claim every at in 0..result.size {
-    is_needed(
-      rules,
-      result,
-      tests.filter(test => fairness.is_fair(rules, result, test, level)),
-      level,
-      at,
-    )
-  }
-
-  fair = tests.filter(test => chosen.doubt(rules, test, level) is none)
-  var examples = copy chosen.examples
-  while find_spare(rules, examples, fair, level) is some(at) {
-    invariant every test in fair { fairness.is_fair(rules, examples, test, level) }
-
-    examples.remove(at)
-  }
-
-  examples
-}
 
 // Two different pairs differ in both languages, if one of them has a single reading.
 proof fn test_is_unlike_example(truth: Grammar, examples: [Pair], test: Pair, example: Pair) {
@@ -237,7 +150,7 @@ pub fn make(seed: u64, max_examples: Size? = none, level: Level? = none) -> Puzz
   }
 
   claim if succeeds and max_examples is some(limit) { result.examples.size <= limit }
-  claim if succeeds { has_no_padding(result) and result.own_test() is none }
+  claim if succeeds { pruning.has_no_padding(result) and result.own_test() is none }
 
   // The language is the seed's for this level, whatever the limit.
   claim if succeeds { identical(result.language, language.invent(seed, level).0) }
@@ -255,14 +168,14 @@ pub fn make(seed: u64, max_examples: Size? = none, level: Level? = none) -> Puzz
       draft.seed == seed
         and draft.level == level
         and not draft.tests.is_empty()
-        and has_no_padding(draft)
+        and pruning.has_no_padding(draft)
         and not draft.has_own_test
     }
 
     invariant every draft in drafts { identical(draft.language, tongue) }
 
     chosen = selection.choose_examples(edit rng, rules, pool, tests[..count], level)
-    examples = just_enough(rules, chosen, tests[..count], level)
+    examples = pruning.just_enough(rules, chosen, tests[..count], level)
     draft = pose(seed, tongue, examples, tests, level, is_shortened: count < tests.size)
     if draft.tests.is_empty() { continue }
     if not draft.is_shortened and draft.is_within(max_examples) { return draft }
@@ -391,7 +304,7 @@ pub fn Puzzle.ask(self, asked: Sentence) -> Puzzle uses nothing {
     }
   }
 
-  claim if succeeds and has_no_padding(self) { has_no_padding(result) }
+  claim if succeeds and pruning.has_no_padding(self) { pruning.has_no_padding(result) }
 
   test = Pair { sentence: asked, words: @language.say(asked) }
   if @examples.find_where(example => example.sentence == asked) is some(at) {

@@ -1,4 +1,5 @@
 import ./grammar { Grammar, Part }
+import ./pruning
 import ./referee
 import ./samples { Limit, ask_in_english, cat, cats, dog, dogs, sample_grammar, shortened_puzzle }
 import ./sentence { Phrase, Vocabulary }
@@ -19,10 +20,10 @@ fn expect_sound(puzzle: Puzzle) {
     expect referee.objection(puzzle, test.sentence) is none
   }
 
-  expect isolated_count(puzzle.examples) == 0
+  expect pruning.isolated_count(puzzle.examples) == 0
   for at in 0..puzzle.examples.size {
     fewer = puzzle.examples[..at] + puzzle.examples[at + 1..]
-    expect isolated_count(fewer) > 0
+    expect pruning.isolated_count(fewer) > 0
       or not pose(puzzle.seed, puzzle.language, fewer, puzzle.tests, puzzle.level).withheld
         .is_empty()
   }
