@@ -1,7 +1,6 @@
 // Puts a puzzle together from a seed, with just enough examples and only fair tests.
-import ./clues { Clue }
 import ./fairness { Doubt, Evidence }
-import ./grammar { Ending, Grammar, Rules }
+import ./grammar { Grammar }
 import ./language { Language }
 import ./levels { Level }
 import ./pruning
@@ -324,24 +323,4 @@ pub fn Puzzle.ask(self, asked: Sentence) -> Puzzle uses nothing {
     withheld: @withheld + alone.withheld.filter(each => not @withheld.has(each)),
     has_own_test: not alone.tests.is_empty(),
   }
-}
-
-// Returns the positions of the two examples to compare for this ending, or none if no test uses it.
-pub fn Puzzle.hint(self, ending: Ending) -> (Int, Int)? {
-  require @level == :easy
-  claim (result is not none) == solver.is_shown(@language.grammar.rules, @tests, :ending(ending))
-  claim if result is some((first, second)) {
-    0 <= first < second < @examples.size
-      and clues.is_minimal_pair(@examples[first].sentence, @examples[second].sentence, ending)
-  }
-
-  rules = @language.grammar.rules
-  is_used = @tests.any(test => rules.shapes(test.sentence).any(word => word.has(:ending(ending))))
-  prove every test in @tests {
-    if Clue.minimal_pair(ending).is_needed(@level, rules, test.sentence) {
-      Clue.minimal_pair(ending).is_in(rules, @examples)
-    }
-  }
-
-  if is_used { clues.find_minimal_pair(@examples, ending) } else { none }
 }

@@ -1,4 +1,4 @@
-import ./grammar { Grammar, Part }
+import ./grammar { Part, Rules }
 import ./pruning
 import ./referee
 import ./samples { Limit, ask_in_english, cat, cats, dog, dogs, sample_grammar, shortened_puzzle }

@@ -1,5 +1,6 @@
 // Draws the sheet that a solver is handed.
 import ./grammar { Ending }
+import ./hints
 import ./page { Page, left, letter_width, right }
 import ./puzzle { Direction, Puzzle }
 
@@ -60,7 +61,7 @@ const hint_topics: List<(Ending, Text)> = [
 
 fn draw_hints(edit sheet: Page, shown: Puzzle) {
   for (ending, topic) in hint_topics {
-    (first, second) = shown.hint(ending) else continue
+    (first, second) = hints.find(shown, ending) else continue
     sheet.line(:note, "Compare {first + 1} and {second + 1} to see {topic}.")
   }
 }
