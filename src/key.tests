@@ -1,3 +1,4 @@
+import ./drafting { make_puzzle }
 import ./drawings { Written, painted_on, under_heading, written_on }
 import ./grammar { Case, Ending, Rules }
 import ./levels { Level }
@@ -177,7 +178,7 @@ fn expect_true_key(made: Puzzle) {
 test "the key's labeled parts, its rules and its dictionary all give the sheet's sentences" (
   seed: u64,
 ) {
-  expect_true_key(puzzle.make(seed))
+  expect_true_key(make_puzzle(seed))
 }
 
 test "a shorter puzzle's key splits every sentence, withheld or not" (seed: u64, limit: Limit) {
@@ -187,7 +188,7 @@ test "a shorter puzzle's key splits every sentence, withheld or not" (seed: u64,
 
 test "the key names the case ending rightly in each kind of language" {
   (seed, case) = each((u64(1), Case.accusative), (0, :ergative), (5, :nominative))
-  made = puzzle.make(seed)
+  made = make_puzzle(seed)
   expect made.language.grammar.rules.case == case
   expect_true_key(made)
 }
@@ -202,7 +203,7 @@ test "the longest sentence is labeled in order, and stops short of its English" 
     truth.lexicon[ending] = "kan"
   }
 
-  var key = Page(puzzle.make(1), "Test")
+  var key = Page(make_puzzle(1), "Test")
   draw_sentence(edit key, truth, "A", Sentence {
     subject: Phrase { noun: :sailor, is_plural: true },
     verb: :follow,
@@ -227,7 +228,7 @@ test "so does a hard language's, which has one more ending" {
     truth.lexicon[part] = if part is :ending(_) { "kan" } else { "lomir" }
   }
 
-  var key = Page(puzzle.make(1), "Test")
+  var key = Page(make_puzzle(1), "Test")
   object = Phrase { ..samples.dogs, adjective: :big }
   draw_sentence(edit key, truth, "A", Sentence {
     subject: samples.cats,
@@ -240,26 +241,26 @@ test "so does a hard language's, which has one more ending" {
 }
 
 test "the key says why each withheld test was withheld" {
-  made = puzzle.make(1, 5)
+  made = make_puzzle(1, 5)
   expect made.withheld.size == 5
   expect_true_key(made)
 }
 
 test "a key with eleven examples is still one A4 page" {
-  made = puzzle.make(4372)
+  made = make_puzzle(4372)
   expect made.examples.size == 11
   expect drawings.height_of(draw(made)) == 1123
   expect_true_key(made)
 }
 
 test "the key to a shorter puzzle can be told from the key to the full one" {
-  (full, shorter) = (draw(puzzle.make(12)), draw(puzzle.make(12, 6)))
+  (full, shorter) = (draw(make_puzzle(12)), draw(make_puzzle(12, 6)))
   expect read_row(full, "C") != read_row(shorter, "C")
   expect drawings.top_of(full) != drawings.top_of(shorter)
 }
 
 test "a withheld test is split into labeled parts" {
-  pieces = under_heading(draw(puzzle.make(12, 6)), "Withheld from the sheet")
+  pieces = under_heading(draw(make_puzzle(12, 6)), "Withheld from the sheet")
   tiles = pieces.filter(piece => piece.font_size == 15).map(piece => piece.words)
   labels = pieces.filter(piece => piece.font_size == 10).map(piece => piece.words)
   expect tiles.join(" ").contains("redes ra gonem bo ra fegi po tike")
@@ -267,7 +268,7 @@ test "a withheld test is split into labeled parts" {
 }
 
 test "an easy key doesn't mention adjectives" {
-  made = puzzle.make(12, each(none, some(6)), :easy)
+  made = make_puzzle(12, each(none, some(6)), :easy)
   expect not draw(made).lower_ascii().contains("adjective")
   expect_true_key(made)
 }
@@ -289,7 +290,7 @@ test "a graded key says which clue a withheld test lacks" {
     (225, :medium, "No example has an adjective on a noun with -yu."),
   )
 
-  made = puzzle.make(seed, 6, level)
+  made = make_puzzle(seed, 6, level)
   expect read_withheld(draw(made)).any(((_, given)) => given == reason)
   expect_true_key(made)
 }
@@ -302,7 +303,7 @@ test "the key answers my own question in labeled parts" {
     (none, 6, "E", "The cat scares the sailors.", "tikebo fegi disra"),
   )
 
-  made = ask_in_english(puzzle.make(12, limit, level), english)
+  made = ask_in_english(make_puzzle(12, limit, level), english)
   row = read_row(draw(made), letter)
   expect row.english == english and row.words.join(" ") == words
   expect_true_key(made)
@@ -331,7 +332,7 @@ test "the key says why my own question is withheld, even from a full puzzle" {
     (56, 5, :easy, "The dogs greet the frog.", "No minimal pair shows -ar."),
   )
 
-  made = ask_in_english(puzzle.make(seed, limit, level), english)
+  made = ask_in_english(make_puzzle(seed, limit, level), english)
   expect read_withheld(draw(made)).any(((row, given)) => row.english == english and given == reason)
   expect_true_key(made)
 }

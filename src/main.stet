@@ -2,6 +2,7 @@
 import cli
 import io
 import system
+import ./drafting { make_puzzle }
 import ./key
 import ./language
 import ./levels { Level }
@@ -53,9 +54,9 @@ fn make_one(seed: u64, max_examples: Size?, level: Level?, ask: Text?) -> Puzzle
     ask is some(text) and reading.words_of(own.sentence.english()) == reading.words_of(text)
   }
 
-  typed = ask else return puzzle.make(seed, max_examples, level)
+  typed = ask else return make_puzzle(seed, max_examples, level)
   asked = reading.read_sentence(language.invent(seed, level).0.vocabulary, typed)
-  puzzle.make(seed, max_examples, level).ask(asked)
+  make_puzzle(seed, max_examples, level).ask(asked)
 }
 
 fn make_each(seed: u64, max_examples: Size?, wanted: [Level?], ask: Text?) -> List<Puzzle> {
@@ -63,7 +64,7 @@ fn make_each(seed: u64, max_examples: Size?, wanted: [Level?], ask: Text?) -> Li
 
   var puzzles = List<Puzzle>(), refused = List<Level?>(), fewest_examples: Size = 0
   for level in wanted {
-    made = make_one(seed, max_examples, level, ask) catch puzzle.NoFairTest(failure) {
+    made = make_one(seed, max_examples, level, ask) catch drafting.NoFairTest(failure) {
       refused.push(level)
       fewest_examples = max(fewest_examples, failure.fewest_examples)
       continue

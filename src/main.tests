@@ -13,8 +13,8 @@ test "a seed's pages are saved, and their names printed" with scenarios {
   with_tool(() => {
     expect run_command("7 -o club/week1")
       == CommandResult { stdout: "club/week1/puzzle-7.svg\nclub/week1/puzzle-7-key.svg\n" }
-    expect read_file("club/week1/puzzle-7.svg") == sheet.draw(puzzle.make(7))
-    expect read_file("club/week1/puzzle-7-key.svg") == key.draw(puzzle.make(7))
+    expect read_file("club/week1/puzzle-7.svg") == sheet.draw(make_puzzle(7))
+    expect read_file("club/week1/puzzle-7-key.svg") == key.draw(make_puzzle(7))
   })
 }
 
@@ -90,7 +90,7 @@ test "withheld tests are reported" with scenarios {
 }
 
 test "a test that's only withheld for a beginner's sake isn't called unsettled" with scenarios {
-  made = puzzle.make(6, 6)
+  made = make_puzzle(6, 6)
   rivals = solver.fitting_grammars(made.examples)
   expect made.withheld.any(each => solver.first_dissent(rivals, each.test) is none)
   with_tool(() => {
@@ -408,7 +408,7 @@ test "no two puzzles share a file name" (first_seed: u64, second_seed: u64, limi
   var taken = Set<Text>()
   for seed in Set.of([first_seed, second_seed]) {
     for level in levels_for(none) + levels_for(:all) {
-      made = puzzle.make(seed, level: level)
+      made = make_puzzle(seed, level: level)
       sentences = made.language.vocabulary.sentences().filter(each => selection.is_natural(each))
       for max_examples in Set.of<Size?>([none, limits[0], limits[1]]) {
         for ask in [none] + sentences.map(each => some(each.english())) {

@@ -1,3 +1,4 @@
+import ./drafting { make_puzzle }
 import ./drawings { height_of, top_of, view_of, width_of, written_on }
 import ./key
 import ./levels { Level }
@@ -6,7 +7,7 @@ import ./samples { Limit, ask_in_english, shortened_puzzle, with_sample_question
 import ./sheet
 
 test "a page is A4 however much is on it, and shows all of it with a margin" (lines: u8) {
-  var page = Page(puzzle.make(0), "Test")
+  var page = Page(make_puzzle(0), "Test")
   for at in 0..Int(lines) { page.line(:body, "Line {at}") }
 
   svg = page.svg()
@@ -32,7 +33,7 @@ test "the numbers at the top of either page make that same puzzle again" (
   numbers = tops.map(top => top.words().filter_map(word => word.to_u64()))
   named = tops.map(top => top.words().filter_map(word => Level.from_name(word)))
   expect numbers[0] == numbers[1] and named[0] == named[1]
-  expect puzzle.make(numbers[0][0], numbers[0].get(1).map(count => Size(count)), named[0].first())
+  expect make_puzzle(numbers[0][0], numbers[0].get(1).map(count => Size(count)), named[0].first())
     == made
 }
 
@@ -42,12 +43,12 @@ fn expect_polite_pages(made: Puzzle) {
 }
 
 test "seeds that once spelled a rude word or name have polite pages" {
-  expect_polite_pages(puzzle.make(each(7, 1007, 1750)))
+  expect_polite_pages(make_puzzle(each(7, 1007, 1750)))
 }
 
 test "no page has these slurs and insults" {
   (seed, word) = each((u64(54084), "kafir"), (69821, "sambo"), (249, "yid"), (1040, "moron"))
-  made = puzzle.make(seed)
+  made = make_puzzle(seed)
   for svg in [sheet.draw(made), key.draw(made)] {
     expect written_on(svg).filter(piece => piece.words.lower_ascii().contains(word)) == []
   }
@@ -55,7 +56,7 @@ test "no page has these slurs and insults" {
 
 test "a key whose rival could spell a rude word is polite" {
   (seed, limit) = each((u64(747), 7), (2414, 5), (4286, 6))
-  expect_polite_pages(puzzle.make(seed, limit))
+  expect_polite_pages(make_puzzle(seed, limit))
 }
 
 test "nothing on either page is rude" (seed: u64, limit: Limit, level: Level?) {
@@ -64,7 +65,7 @@ test "nothing on either page is rude" (seed: u64, limit: Limit, level: Level?) {
 }
 
 test "both pages quote my own question at the top, above what they said before" {
-  plain = puzzle.make(12, each(none, some(6)))
+  plain = make_puzzle(12, each(none, some(6)))
   made = ask_in_english(plain, "the cat scares the sailors")
   for (before, after) in [
     (sheet.draw(plain), sheet.draw(made)),

@@ -1,10 +1,9 @@
-// Puts a puzzle together from a seed, with just enough examples and only fair tests.
+// A puzzle, and the claims that hold for every one, whichever code asks for it.
 import ./fairness { Doubt, Evidence }
 import ./grammar { Grammar }
 import ./language { Language }
 import ./levels { Level }
 import ./pruning
-import ./selection
 import ./sentence { Sentence, is_well_formed }
 import ./solver { Pair }
 
@@ -62,9 +61,6 @@ pub type Puzzle {
     }
   }
 
-// So few examples were allowed that every test had to be withheld.
-pub data NoFairTest { fewest_examples: Size }
-
 // Two different pairs differ in both languages, if one of them has a single reading.
 proof fn test_is_unlike_example(truth: Grammar, examples: [Pair], test: Pair, example: Pair) {
   require solver.is_grammatical(truth, examples), examples.has(example), not examples.has(test)
@@ -81,7 +77,7 @@ proof fn test_is_unlike_example(truth: Grammar, examples: [Pair], test: Pair, ex
 }
 
 // Every test reaches a Puzzle through this, which decides for itself which ones are fair.
-fn pose(
+pub fn pose(
   seed: u64,
   tongue: Language,
   examples: [Pair],
@@ -95,7 +91,7 @@ fn pose(
   proved require candidates.all_distinct(test => test.sentence)
 
   claim result.seed == seed and identical(result.language, tongue) and result.examples == examples
-  claim result.level == level and not result.has_own_test
+  claim result.level == level and result.own_test() is none
 
   // No test is lost or made up, and the fair ones are posed.
   claim result.tests
@@ -121,70 +117,6 @@ fn pose(
   }
 
   Puzzle { seed, level, is_shortened, language: tongue, examples, tests, withheld }
-}
-
-fn Puzzle.is_within(self, max_examples: Size?) -> Bool {
-  max_examples is not some(limit) or @examples.size <= limit
-}
-
-// Returns the position of the draft to hand out, or none if they all have too many examples.
-fn find_best(drafts: [Puzzle], max_examples: Size?) -> Int? {
-  claim if result is some(at) { 0 <= at < drafts.size and drafts[at].is_within(max_examples) }
-
-  // No draft that's within the limit poses more tests, so raising the limit can't cost one.
-  claim every draft in drafts {
-    if draft.is_within(max_examples) {
-      result is some(at) and draft.tests.size <= drafts[at].tests.size
-    }
-  }
-
-  best = try drafts.find_max_by(draft => (draft.is_within(max_examples), draft.tests.size))
-  if drafts[best].is_within(max_examples) { best } else { none }
-}
-
-// This and the drawing use no ports, so nothing but these arguments can affect the pages.
-pub fn make(seed: u64, max_examples: Size? = none, level: Level? = none) -> Puzzle uses nothing {
-  claim if succeeds {
-    result.seed == seed and result.level == level and not result.tests.is_empty()
-  }
-
-  claim if succeeds and max_examples is some(limit) { result.examples.size <= limit }
-  claim if succeeds { pruning.has_no_padding(result) and result.own_test() is none }
-
-  // The language is the seed's for this level, whatever the limit.
-  claim if succeeds { identical(result.language, language.invent(seed, level).0) }
-
-  var (tongue, rng) = language.invent(seed, level)
-  rules = tongue.grammar.rules
-  var pool = selection.candidates(edit rng, tongue)
-  tests = selection.choose_tests(edit rng, tongue.grammar, pool)
-  pool.retain(pair => not tests.has(pair))
-
-  // The first draft is the full puzzle, and each of the others gives up on teaching one more test.
-  var drafts = List<Puzzle>()
-  for count in reverse 1..tests.size + 1 {
-    invariant every draft in drafts {
-      draft.seed == seed
-        and draft.level == level
-        and not draft.tests.is_empty()
-        and pruning.has_no_padding(draft)
-        and not draft.has_own_test
-    }
-
-    invariant every draft in drafts { identical(draft.language, tongue) }
-
-    chosen = selection.choose_examples(edit rng, rules, pool, tests[..count], level)
-    examples = pruning.just_enough(rules, chosen, tests[..count], level)
-    draft = pose(seed, tongue, examples, tests, level, is_shortened: count < tests.size)
-    if draft.tests.is_empty() { continue }
-    if not draft.is_shortened and draft.is_within(max_examples) { return draft }
-    drafts.push(draft)
-  }
-
-  if find_best(drafts, max_examples) is some(at) { return drafts[at] }
-
-  sizes = drafts.map(draft => draft.examples.size)
-  fail NoFairTest { fewest_examples: sizes.min() else panic("enough contrasts settle some test") }
 }
 
 pub type Direction = into_english | from_english

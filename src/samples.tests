@@ -1,4 +1,5 @@
 // A small language that's written by hand, and sample puzzles, for the tests of several modules.
+import ./drafting { make_puzzle }
 import ./grammar { Grammar, Letters, Part, Rules }
 import ./levels { Level }
 import ./puzzle { Puzzle }
@@ -44,8 +45,8 @@ pub type Limit = Int where 4 <= it <= 9
 
 // If the limit is too low for this seed, it's raised to the lowest that will do.
 pub fn shortened_puzzle(seed: u64, limit: Limit?, level: Level? = none) -> Puzzle {
-  puzzle.make(seed, limit, level) catch puzzle.NoFairTest(failure) {
-    puzzle.make(seed, failure.fewest_examples, level)
+  make_puzzle(seed, limit, level) catch drafting.NoFairTest(failure) {
+    make_puzzle(seed, failure.fewest_examples, level)
   }
 }
 

@@ -1,3 +1,4 @@
+import ./drafting { make_puzzle }
 import ./drawings { after_marker, height_of, painted_on, under_heading, view_of, written_on }
 import ./levels { Level }
 import ./referee
@@ -11,7 +12,7 @@ test "the sheet shows both sides of each example, and one side of each test" (
   seed: u64,
   level: Level?,
 ) {
-  made = puzzle.make(seed, level: level)
+  made = make_puzzle(seed, level: level)
   svg = draw(made)
   expect height_of(svg) == 1123 and view_of(svg) == (794, 1123)
   for at, example in made.examples {
@@ -36,7 +37,7 @@ test "the sheet shows both sides of each example, and one side of each test" (
 }
 
 test "a withheld test isn't on the sheet, and nor is a heading with no tests" {
-  made = puzzle.make(1, 5)
+  made = make_puzzle(1, 5)
   pieces = written_on(draw(made)).map(piece => piece.words)
   expect made.tests.size == 1
   expect pieces.filter(piece => piece.starts_with("Translate")) == ["Translate into English"]
@@ -49,7 +50,7 @@ test "a withheld test isn't on the sheet, and nor is a heading with no tests" {
 // A club may keep only a seed, so a change to what a seed makes should be made on purpose. If this
 // changes, so does the start of README.md.
 test "seed 12 makes the sheet that it always has" {
-  expect written_on(draw(puzzle.make(12))).map(piece => piece.words).join(" | ")
+  expect written_on(draw(make_puzzle(12))).map(piece => piece.words).join(" | ")
     == [
       "Decode Nibare | Seed 12",
       "Nobody speaks Nibare. It was invented for this sheet, and the examples hold all that you need.",
@@ -109,13 +110,13 @@ test "an easy sheet names the first minimal pair for each ending that a posed te
 }
 
 test "the other levels keep the general advice" {
-  advice = advice_on(draw(puzzle.make(12, level: each(Level.medium, :hard))))
+  advice = advice_on(draw(make_puzzle(12, level: each(Level.medium, :hard))))
   expect advice.map(line => copy line[..6]) == ["Stuck?", "An end"]
 }
 
 test "my own question is the last into the language, with the next letter and a line to write on" {
   (limit, letter) = each((none, "G"), (some(6), "E"))
-  plain = puzzle.make(12, limit)
+  plain = make_puzzle(12, limit)
   (before, after) = (draw(plain), draw(ask_in_english(plain, " the CAT scares the  sailors")))
   for heading in ["Examples", "Translate into English"] {
     expect under_heading(after, heading) == under_heading(before, heading)
@@ -150,26 +151,26 @@ test "repeating a question is refused, with the letter that it has on that sheet
 }
 
 test "my own question gets the heading, if no other is into the language" {
-  plain = puzzle.make(12, 6, :easy)
+  plain = make_puzzle(12, 6, :easy)
   expect not draw(plain).contains("Translate into Ratilhu")
   expect words_under(draw(ask_in_english(plain, "The ghost jumps.")), "Translate into Ratilhu")[..2]
     == ["B", "The ghost jumps."]
 }
 
 test "a withheld question of my own leaves no trace on the sheet" {
-  plain = puzzle.make(12, 6)
+  plain = make_puzzle(12, 6)
   expect draw(ask_in_english(plain, "The cat scared the sailors.")) == draw(plain)
 }
 
 test "an easy sheet gains a hint for an ending that only my own question uses" {
-  plain = puzzle.make(0, 6, :easy)
+  plain = make_puzzle(0, 6, :easy)
   expect advice_on(draw(plain)) == ["Compare 1 and 2 to see the plural."]
   expect advice_on(draw(ask_in_english(plain, "The king chases the ghosts.")))
     == ["Compare 5 and 6 to see who does what to whom.", "Compare 1 and 2 to see the plural."]
 }
 
 test "a sheet that has no room for my own question is shrunk to fit" {
-  svg = draw(ask_in_english(puzzle.make(6, level: :easy), "The foxes will tickle the pirate."))
+  svg = draw(ask_in_english(make_puzzle(6, level: :easy), "The foxes will tickle the pirate."))
   expect after_marker(svg, "G")[0] == "The foxes will tickle the pirate."
   expect height_of(svg) == 1123 and view_of(svg).1 > 1123
   expect written_on(svg).all(piece => piece.y <= view_of(svg).1 - 48)
