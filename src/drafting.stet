@@ -21,11 +21,11 @@ fn find_best(drafts: [Puzzle], max_examples: Size?) -> Int? {
   // No draft that's within the limit poses more tests, so raising the limit can't cost one.
   claim every draft in drafts {
     if is_within(draft, max_examples) {
-      result is some(at) and draft.tests.size <= drafts[at].tests.size
+      result is some(at) and draft.tests().size <= drafts[at].tests().size
     }
   }
 
-  best = try drafts.find_max_by(draft => (is_within(draft, max_examples), draft.tests.size))
+  best = try drafts.find_max_by(draft => (is_within(draft, max_examples), draft.tests().size))
   if is_within(drafts[best], max_examples) { best } else { none }
 }
 
@@ -33,11 +33,13 @@ fn find_best(drafts: [Puzzle], max_examples: Size?) -> Int? {
 pub fn make_puzzle(seed: u64, max_examples: Size? = none, level: Level? = none) -> Puzzle
     uses nothing {
   claim if succeeds {
-    result.seed == seed and result.level == level and not result.tests.is_empty()
+    result.seed == seed and result.level == level and not result.tests().is_empty()
   }
 
   claim if succeeds and max_examples is some(limit) { result.examples.size <= limit }
-  claim if succeeds { pruning.has_no_padding(result) and result.own_test() is none }
+  claim if succeeds {
+    pruning.has_no_padding(result) and result.own_question is none
+  }
 
   // The language is the seed's for this level, whatever the limit.
   claim if succeeds { identical(result.language, language.invent(seed, level).0) }
@@ -54,9 +56,9 @@ pub fn make_puzzle(seed: u64, max_examples: Size? = none, level: Level? = none) 
     invariant every draft in drafts {
       draft.seed == seed
         and draft.level == level
-        and not draft.tests.is_empty()
+        and not draft.tests().is_empty()
         and pruning.has_no_padding(draft)
-        and draft.own_test() is none
+        and draft.own_question is none
     }
 
     invariant every draft in drafts { identical(draft.language, tongue) }
@@ -64,7 +66,7 @@ pub fn make_puzzle(seed: u64, max_examples: Size? = none, level: Level? = none) 
     chosen = selection.choose_examples(edit rng, rules, pool, tests[..count], level)
     examples = pruning.just_enough(rules, chosen, tests[..count], level)
     draft = puzzle.pose(seed, tongue, examples, tests, level, is_shortened: count < tests.size)
-    if draft.tests.is_empty() { continue }
+    if draft.tests().is_empty() { continue }
     if not draft.is_shortened and is_within(draft, max_examples) { return draft }
     drafts.push(draft)
   }

@@ -6,13 +6,13 @@ import ./soundness { expect_sound }
 
 test "a puzzle poses all six tests, and needs each of its examples" (seed: u64) {
   made = make_puzzle(seed)
-  expect made.tests.size == 6 and made.withheld.is_empty()
+  expect made.tests().size == 6 and made.withheld().is_empty()
   expect_sound(made)
 }
 
 test "so does each of a seed's graded puzzles" (seed: u64) {
   made = make_puzzle(seed, level: each(Level.all))
-  expect made.tests.size == 6 and made.withheld.is_empty()
+  expect made.tests().size == 6 and made.withheld().is_empty()
   expect_sound(made)
 }
 
@@ -24,11 +24,11 @@ test "a shortened level keeps its language and tests, and withholds each for the
   set_time_limit(120s)
   (full, made) = (make_puzzle(seed, level: level), shortened_puzzle(seed, limit, level))
   expect made.language == full.language
-  expect Set.of(made.tests + made.withheld.map(each => each.test)) == Set.of(full.tests)
+  expect Set.of(made.tests() + made.withheld().map(each => each.test)) == Set.of(full.tests())
   expect_sound(made)
 
   evidence = Evidence(made.examples)
-  for each in made.withheld {
+  for each in made.withheld() {
     ungraded = evidence.doubt(made.language.grammar.rules, each.test)
     graded = referee.objection(made, each.test.sentence).map(clue => Doubt.missing(clue))
     expect each.doubt == (ungraded else graded)
@@ -43,7 +43,7 @@ test "no grammar that fits has a second meaning for a test's words" (seed: u64, 
   expect not rivals.is_empty()
   for rival in rivals {
     translations = meanings.map(meaning => (meaning, rival.translate(meaning)))
-    for test in made.tests {
+    for test in made.tests() {
       expect translations.filter(each => each.1 == test.words).map(each => each.0)
         == [test.sentence]
     }
@@ -55,11 +55,13 @@ test "with fewer examples, the tests that they don't settle are withheld" {
   limit = make_puzzle(seed).examples.size - fewer
   made = make_puzzle(seed, limit)
   expect made.examples.size <= limit
-  expect made.tests.size + made.withheld.size == 6
+  expect made.tests().size + made.withheld().size == 6
 
   // Choosing again can, by luck, settle every test with one example fewer.
-  if fewer > 1 { expect made.tests.size < 6 }
-  expect made.tests[0] == make_puzzle(seed).tests[0]  // The shortest is the last to be given up.
+  if fewer > 1 { expect made.tests().size < 6 }
+
+  // The shortest is the last to be given up.
+  expect made.tests()[0] == make_puzzle(seed).tests()[0]
   expect_sound(made)
 }
 
@@ -80,5 +82,5 @@ test "with too few examples for any test, the failure says how many would do" {
 }
 
 test "allowing one more example doesn't cost a test" {
-  expect make_puzzle(143, 7).tests.size >= make_puzzle(143, 6).tests.size
+  expect make_puzzle(143, 7).tests().size >= make_puzzle(143, 6).tests().size
 }

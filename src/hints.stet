@@ -8,7 +8,7 @@ import ./solver
 pub fn find(made: Puzzle, ending: Ending) -> (Int, Int)? {
   require made.level == :easy
   claim (result is not none)
-    == solver.is_shown(made.language.grammar.rules, made.tests, :ending(ending))
+    == solver.is_shown(made.language.grammar.rules, made.tests(), :ending(ending))
   claim if result is some((first, second)) {
     0 <= first < second < made.examples.size
       and clues.is_minimal_pair(
@@ -20,8 +20,8 @@ pub fn find(made: Puzzle, ending: Ending) -> (Int, Int)? {
 
   rules = made.language.grammar.rules
   is_used =
-    made.tests.any(test => rules.shapes(test.sentence).any(word => word.has(:ending(ending))))
-  prove every test in made.tests {
+    made.tests().any(test => rules.shapes(test.sentence).any(word => word.has(:ending(ending))))
+  prove every test in made.tests() {
     if Clue.minimal_pair(ending).is_needed(made.level, rules, test.sentence) {
       Clue.minimal_pair(ending).is_in(rules, made.examples)
     }

@@ -89,11 +89,11 @@ fn draw_dictionary(edit key: Page, truth: Grammar) {
 }
 
 fn draw_withheld(edit key: Page, shown: Puzzle) {
-  if shown.withheld.is_empty() { return }
+  if shown.withheld().is_empty() { return }
 
   truth = shown.language.grammar
   key.heading("Withheld from the sheet")
-  for each in shown.withheld {
+  for each in shown.withheld() {
     draw_sentence(edit key, truth, none, each.test.sentence)
     key.text(:note, text_left, key.y + 11, summary.describe_doubt(truth, each.doubt))
     key.y += reason_height

@@ -155,8 +155,8 @@ fn expect_true_key(made: Puzzle) {
 
   withheld = read_withheld(svg)
   expect withheld.map(((_, reason)) => reason)
-    == made.withheld.map(each => summary.describe_doubt(truth, each.doubt))
-  for at, each in made.withheld { rows.push((withheld[at].0, each.test)) }
+    == made.withheld().map(each => summary.describe_doubt(truth, each.doubt))
+  for at, each in made.withheld() { rows.push((withheld[at].0, each.test)) }
 
   for (row, pair) in rows {
     parts = truth.rules.shapes(pair.sentence).flat_map(shape => shape)
@@ -242,7 +242,7 @@ test "so does a hard language's, which has one more ending" {
 
 test "the key says why each withheld test was withheld" {
   made = make_puzzle(1, 5)
-  expect made.withheld.size == 5
+  expect made.withheld().size == 5
   expect_true_key(made)
 }
 

@@ -49,9 +49,10 @@ data LimitTooLow { seed: u64, refused: List<Level?>, fewest_examples: Size }
 fn make_one(seed: u64, max_examples: Size?, level: Level?, ask: Text?) -> Puzzle {
   claim if succeeds { result.level == level }
 
-  // An extra question is only ever the sentence that was typed.
-  claim if succeeds and result.own_test() is some(own) {
-    ask is some(text) and reading.words_of(own.sentence.english()) == reading.words_of(text)
+  // There's a question of the user's own just if one was typed, and it's that sentence.
+  claim if succeeds { (result.own_question is none) == (ask is none) }
+  claim if succeeds and result.own_question is some(own) {
+    ask is some(text) and reading.words_of(own.sentence().english()) == reading.words_of(text)
   }
 
   typed = ask else return make_puzzle(seed, max_examples, level)
@@ -113,9 +114,10 @@ fn run(options: Options) {
 
   for path in saved { Console.print("{path}") }
   for made in puzzles {
-    if made.withheld.is_empty() { continue }
-    Log.line("{prefix([made.level])} withheld {made.withheld.size} of the tests; the key says why")
-    if options.ask is not none and made.own_test() is none {
+    count = made.withheld().size
+    if count == 0 { continue }
+    Log.line("{prefix([made.level])} withheld {count} of the tests; the key says why")
+    if made.own_question is some(:withheld(_)) {
       Log.line("{prefix([made.level])} the --ask sentence is withheld, so it isn't on the sheet")
     }
   }

@@ -92,10 +92,10 @@ test "withheld tests are reported" with scenarios {
 test "a test that's only withheld for a beginner's sake isn't called unsettled" with scenarios {
   made = make_puzzle(6, 6)
   rivals = solver.fitting_grammars(made.examples)
-  expect made.withheld.any(each => solver.first_dissent(rivals, each.test) is none)
+  expect made.withheld().any(each => solver.first_dissent(rivals, each.test) is none)
   with_tool(() => {
     expect run_command("6 --max-examples 6").stderr
-      == "decode: withheld {made.withheld.size} of the tests; the key says why\n"
+      == "decode: withheld {made.withheld().size} of the tests; the key says why\n"
   })
 }
 

@@ -132,7 +132,7 @@ pub fn Page.new(shown: Puzzle, title: Str) -> Page {
     page.text(:note, right, page.y - 16, "Shortened to {shown.examples.size} examples", :end)
   }
 
-  if shown.own_test() is some(test) {
+  if shown.own_question is some(:posed(test)) {
     y = page.y - if shown.is_shortened { 32 } else { 16 }
     page.text(:note, right, y, "Extra question: {test.sentence.english()}", :end)
   }

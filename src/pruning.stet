@@ -27,7 +27,7 @@ spec fn is_needed(rules: Rules, examples: [Pair], tests: [Pair], level: Level?, 
 
 pub spec fn has_no_padding(puzzle: Puzzle) -> Bool {
   every at in 0..puzzle.examples.size {
-    is_needed(puzzle.language.grammar.rules, puzzle.examples, puzzle.tests, puzzle.level, at)
+    is_needed(puzzle.language.grammar.rules, puzzle.examples, puzzle.tests(), puzzle.level, at)
   }
 }
 

@@ -9,57 +9,79 @@ import ./solver { Pair }
 
 pub data Withheld { test: Pair, doubt: Doubt }
 
+// A test that the user chose. It's judged as the seed's tests are.
+pub type OwnQuestion = posed(Pair) | withheld(Withheld)
+
+pub fn OwnQuestion.sentence(self) -> Sentence {
+  match self {
+    :posed(test) => test.sentence
+    :withheld(each) => each.test.sentence
+  }
+}
+
 pub type Puzzle {
   pub readonly seed: u64,
   pub readonly level: Level?,
   pub readonly is_shortened: Bool,  // The seed's full puzzle has more examples than were allowed.
   pub readonly language: Language,
   pub readonly examples: List<Pair>,
-  pub readonly tests: List<Pair>,
-  pub readonly withheld: List<Withheld>,
-  has_own_test: Bool = false,  // The last test is the user's, and didn't come from the seed.
+  pub readonly seed_tests: List<Pair>,
+  pub readonly seed_withheld: List<Withheld>,
+  pub readonly own_question: OwnQuestion? = none,
 }
-  claim if @has_own_test { not @tests.is_empty() }
-
   // Any two grammars that fit the examples put a test into the same words, which are the key's.
-  claim every test in @tests { fairness.is_settled(@examples, test) }
+  claim every test in @tests() { fairness.is_settled(@examples, test) }
 
   // None of them reads a test's words as any English but the key's.
-  claim every test in @tests { fairness.has_one_reading(@examples, test) }
+  claim every test in @tests() { fairness.has_one_reading(@examples, test) }
 
   // Every word and ending that an answer needs appears in the examples.
-  claim every test in @tests {
+  claim every test in @tests() {
     solver.is_covered(@language.grammar.rules, @examples, test.sentence)
   }
 
   // Each of those endings is seen on two different stems.
-  claim every test in @tests { fairness.is_taught(@language.grammar.rules, @examples, test) }
+  claim every test in @tests() { fairness.is_taught(@language.grammar.rules, @examples, test) }
 
   // A graded test has the clues that its level calls for.
-  claim every test in @tests {
+  claim every test in @tests() {
     fairness.needs_no_guess(@language.grammar.rules, @examples, test, @level)
   }
 
   // No fair test is withheld, and the reason that's given is true.
-  claim every each in @withheld {
+  claim every each in @withheld() {
     not fairness.is_fair(@language.grammar.rules, @examples, each.test, @level)
       and fairness.is_true_of(each.doubt, @language.grammar.rules, @examples, each.test, @level)
   }
 
   // Every sentence follows the language's grammar exactly, even one that's only in the key.
   claim solver.is_grammatical(@language.grammar, @examples)
-  claim solver.is_grammatical(@language.grammar, @tests)
-  claim solver.is_grammatical(@language.grammar, @withheld.map(each => each.test))
+  claim solver.is_grammatical(@language.grammar, @tests())
+  claim solver.is_grammatical(@language.grammar, @withheld().map(each => each.test))
 
   // No sentence is tested twice.
-  claim @tests.all_distinct(test => test.sentence)
+  claim @tests().all_distinct(test => test.sentence)
 
   // No test is an example, in either language.
-  claim every test in @tests {
+  claim every test in @tests() {
     every example in @examples {
       test.sentence != example.sentence and test.words != example.words
     }
   }
+
+// Returns every test that's on the sheet.
+pub fn Puzzle.tests(self) -> List<Pair> {
+  if @own_question is some(:posed(own)) { @seed_tests + [own] } else { @seed_tests }
+}
+
+// Returns every test that's only in the key. The user may ask for one that's already among them.
+pub fn Puzzle.withheld(self) -> List<Withheld> {
+  if @own_question is some(:withheld(own)) and not @seed_withheld.has(own) {
+    @seed_withheld + [own]
+  } else {
+    @seed_withheld
+  }
+}
 
 // Two different pairs differ in both languages, if one of them has a single reading.
 proof fn test_is_unlike_example(truth: Grammar, examples: [Pair], test: Pair, example: Pair) {
@@ -91,12 +113,12 @@ pub fn pose(
   proved require candidates.all_distinct(test => test.sentence)
 
   claim result.seed == seed and identical(result.language, tongue) and result.examples == examples
-  claim result.level == level and result.own_test() is none
+  claim result.level == level and result.own_question is none
 
   // No test is lost or made up, and the fair ones are posed.
-  claim result.tests
+  claim result.tests()
     == candidates.filter(test => fairness.is_fair(tongue.grammar.rules, examples, test, level))
-  claim result.withheld.map(each => each.test)
+  claim result.withheld().map(each => each.test)
     == candidates.filter(test => not fairness.is_fair(tongue.grammar.rules, examples, test, level))
 
   evidence = Evidence(examples)
@@ -116,7 +138,15 @@ pub fn pose(
     test_is_unlike_example(tongue.grammar, examples, test, example)
   }
 
-  Puzzle { seed, level, is_shortened, language: tongue, examples, tests, withheld }
+  Puzzle {
+    seed,
+    level,
+    is_shortened,
+    language: tongue,
+    examples,
+    seed_tests: tests,
+    seed_withheld: withheld,
+  }
 }
 
 pub type Direction = into_english | from_english
@@ -164,35 +194,32 @@ fn deal(tests: [Pair]) -> List<Question> {
   questions
 }
 
-// Returns the user's own test, if there's one and it isn't withheld.
-pub fn Puzzle.own_test(self) -> Pair? {
-  if @has_own_test { @tests.last() } else { none }
-}
-
 // Returns the tests as the sheet and the key list them.
 pub fn Puzzle.questions(self) -> List<Question> {
   // Each test is asked, and nothing else is.
-  claim every question in result { @tests.has(question.answer) }
-  claim every test in @tests {
+  claim every question in result { @tests().has(question.answer) }
+  claim every test in @tests() {
     any question in result { question.answer == test }
   }
 
-  claim result.size == @tests.size
+  claim result.size == @tests().size
 
   // No sentence is asked twice, whether in the same direction or in both.
   claim result.all_distinct(question => question.answer.sentence)
 
   // The user's own comes after those that there would be without it.
-  claim match @own_test() {
-    none => result == deal(@tests)
-    some(own) => result[..result.size - 1] == deal(@tests[..@tests.size - 1])
+  claim match @own_question {
+    some(:posed(own)) => result[..result.size - 1] == deal(@seed_tests)
       and result[result.size - 1].answer == own
       and result[result.size - 1].direction == :from_english
+    none | some(:withheld(_)) => result == deal(@seed_tests)
   }
 
-  answer = @own_test() else return deal(@tests)
-  var questions = deal(@tests[..@tests.size - 1])
-  questions.push(Question { letter: letter_at(questions.size), direction: :from_english, answer })
+  var questions = deal(@seed_tests)
+  if @own_question is some(:posed(answer)) {
+    questions.push(Question { letter: letter_at(questions.size), direction: :from_english, answer })
+  }
+
   questions
 }
 
@@ -212,11 +239,11 @@ pub AlreadyShown is Shown {
 // Returns the puzzle with the user's sentence as its last question, or withheld if it isn't fair.
 // The sentence has to keep to the language's vocabulary.
 pub fn Puzzle.ask(self, asked: Sentence) -> Puzzle uses nothing {
-  require @own_test() is none
+  require @own_question is none
   proved require is_well_formed(asked)
 
   // It's refused just if the sheet already has it, in either language.
-  claim fails == (@examples + @tests).any(pair => pair.sentence == asked)
+  claim fails == (@examples + @tests()).any(pair => pair.sentence == asked)
 
   claim if succeeds {
     result.seed == @seed
@@ -224,14 +251,16 @@ pub fn Puzzle.ask(self, asked: Sentence) -> Puzzle uses nothing {
       and result.is_shortened == @is_shortened
       and identical(result.language, @language)
       and result.examples == @examples
-      and @withheld.is_prefix_of(result.withheld)
+      and @withheld().is_prefix_of(result.withheld())
   }
 
   // Just what was asked is added, to the tests or else to those that are withheld.
   claim if succeeds {
-    match result.own_test() {
-      some(own) => own.sentence == asked and result.tests == @tests + [own]
-      none => result.tests == @tests and any each in result.withheld { each.test.sentence == asked }
+    match result.own_question {
+      some(:posed(own)) => own.sentence == asked and result.tests() == @tests() + [own]
+      some(:withheld(own)) =>
+        own.test.sentence == asked and result.tests() == @tests() and result.withheld().has(own)
+      none => false
     }
   }
 
@@ -248,11 +277,11 @@ pub fn Puzzle.ask(self, asked: Sentence) -> Puzzle uses nothing {
     }
   }
 
-  alone = pose(@seed, @language, @examples, [test], @level)
-  Puzzle {
-    ..self,
-    tests: @tests + alone.tests,
-    withheld: @withheld + alone.withheld.filter(each => not @withheld.has(each)),
-    has_own_test: not alone.tests.is_empty(),
+  evidence = Evidence(@examples)
+  own_question: OwnQuestion = match evidence.doubt(@language.grammar.rules, test, @level) {
+    none => :posed(test)
+    some(doubt) => :withheld(Withheld { test, doubt })
   }
+
+  Puzzle { ..self, own_question }
 }

@@ -18,15 +18,15 @@ test "a test is withheld if two grammars that fit would order its endings differ
 
   pairs = sentences.map(sentence => Pair { sentence, words: tongue.say(sentence) })
   puzzle = pose(0, tongue, pairs[..4], pairs[4..], none)
-  expect puzzle.tests == [pairs[4]]
-  expect puzzle.withheld.map(each => each.test) == [pairs[5]]
-  expect puzzle.withheld[0].doubt is :disputed(_)
+  expect puzzle.tests() == [pairs[4]]
+  expect puzzle.withheld().map(each => each.test) == [pairs[5]]
+  expect puzzle.withheld()[0].doubt is :disputed(_)
 }
 
 test "seed 1's test E would be withheld from a graded sheet, since it takes a guess" {
   made = make_puzzle(1)
   graded = pose(1, made.language, made.examples, [made.questions()[4].answer], :medium)
-  expect graded.withheld.map(each => summary.describe_doubt(made.language.grammar, each.doubt))
+  expect graded.withheld().map(each => summary.describe_doubt(made.language.grammar, each.doubt))
     == ["No example has an adjective on a noun with -kom."]
 }
 
@@ -40,7 +40,7 @@ test "my own question comes last, or is withheld or refused, and the rest stays 
   plain = shortened_puzzle(seed, limit, level)
   asked = samples.sample_sentence(plain, choice)
   answer = Pair { sentence: asked, words: plain.language.say(asked) }
-  if plain.examples.has(answer) or plain.tests.has(answer) {
+  if plain.examples.has(answer) or plain.tests().has(answer) {
     expect plain.ask(asked) fails _
     return
   }
@@ -50,27 +50,31 @@ test "my own question comes last, or is withheld or refused, and the rest stays 
   expect_sound(made)
   if Evidence(plain.examples).doubt(plain.language.grammar.rules, answer, level) is some(doubt) {
     expect made.questions() == plain.questions()
-    expect made.withheld.count(each => each == Withheld { test: answer, doubt }) == 1
+    expect made.withheld().count(each => each == Withheld { test: answer, doubt }) == 1
   } else {
-    letter = "ABCDEFG"[plain.tests.size..][..1]
+    letter = "ABCDEFG"[plain.tests().size..][..1]
     expect made.questions()
       == plain.questions() + [Question { letter, direction: :from_english, answer }]
-    expect made.withheld == plain.withheld
+    expect made.withheld() == plain.withheld()
   }
 }
 
 test "my own question is withheld if the examples don't settle it" {
   plain = make_puzzle(12, 6)
   made = ask_in_english(plain, "The cat scared the sailors.")
-  expect made.own_test() is none and made.questions() == plain.questions()
-  expect made.withheld.map(each => each.test.sentence.english())[2..]
+  expect made.own_question == :withheld(made.withheld()[2])
+  expect made.questions() == plain.questions()
+  expect made.withheld().map(each => each.test.sentence.english())[2..]
     == ["The cat scared the sailors."]
-  expect made.withheld[2].doubt == :too_little_shown(:ending(:tense(:past)))
+  expect made.withheld()[2].doubt == :too_little_shown(:ending(:tense(:past)))
 }
 
-test "asking for a test that's withheld changes nothing" {
+test "asking for a test that's withheld only records that I asked" {
   plain = make_puzzle(12, 6)
-  expect plain.ask(plain.withheld[each(0, 1)].test.sentence) == plain
+  again = plain.withheld()[each(0, 1)]
+  made = plain.ask(again.test.sentence)
+  expect made == Puzzle { ..plain, own_question: :withheld(again) }
+  expect made.tests() == plain.tests() and made.withheld() == plain.withheld()
 }
 
 test "my own question is refused if the sheet already has it, in either language" {

@@ -29,8 +29,8 @@ test "the sheet shows both sides of each example, and one side of each test" (
 
   pieces = written_on(svg).map(piece => piece.words)
   for at, letter in ["A", "D", "B", "E", "C", "F"] {
-    foreign = made.tests[at].words.join(" ")
-    english = made.tests[at].sentence.english()
+    foreign = made.tests()[at].words.join(" ")
+    english = made.tests()[at].sentence.english()
     expect after_marker(svg, letter)[0] == if at % 2 == 0 { foreign } else { english }
     expect not pieces.has(if at % 2 == 0 { english } else { foreign })
   }
@@ -39,9 +39,9 @@ test "the sheet shows both sides of each example, and one side of each test" (
 test "a withheld test isn't on the sheet, and nor is a heading with no tests" {
   made = make_puzzle(1, 5)
   pieces = written_on(draw(made)).map(piece => piece.words)
-  expect made.tests.size == 1
+  expect made.tests().size == 1
   expect pieces.filter(piece => piece.starts_with("Translate")) == ["Translate into English"]
-  for each in made.withheld {
+  for each in made.withheld() {
     expect not pieces.has(each.test.words.join(" "))
       and not pieces.has(each.test.sentence.english())
   }
@@ -91,7 +91,7 @@ test "an easy sheet names the first minimal pair for each ending that a posed te
 ) {
   set_time_limit(120s)
   made = shortened_puzzle(seed, limit, :easy)
-  asked = made.tests.map(test => test.sentence)
+  asked = made.tests().map(test => test.sentence)
   topics: List<(Ending, Text, Bool)> = [
     (:case, "who does what to whom", asked.any(test => test.object is not none)),
     (
@@ -142,7 +142,7 @@ test "repeating a question is refused, with the letter that it has on that sheet
   set_time_limit(120s)
   plain = shortened_puzzle(seed, limit, level)
   svg = draw(plain)
-  for test in plain.tests {
+  for test in plain.tests() {
     english = test.sentence.english()
     expect plain.ask(test.sentence) fails :as_question(letter, direction)
       and after_marker(svg, letter)[0]

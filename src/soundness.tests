@@ -13,8 +13,8 @@ fn parts_in(rules: Rules, pair: Pair) -> List<Part> {
 pub fn expect_sound(made: Puzzle) {
   truth = made.language.grammar
   shown = made.examples.flat_map(example => parts_in(truth.rules, example))
-  for pair in made.examples + made.tests { expect truth.translate(pair.sentence) == pair.words }
-  for test in made.tests {
+  for pair in made.examples + made.tests() { expect truth.translate(pair.sentence) == pair.words }
+  for test in made.tests() {
     expect parts_in(truth.rules, test).all(part => shown.has(part))
     expect made.examples.all(example => example.sentence != test.sentence)
     expect referee.objection(made, test.sentence) is none
@@ -24,7 +24,8 @@ pub fn expect_sound(made: Puzzle) {
   for at in 0..made.examples.size {
     fewer = made.examples[..at] + made.examples[at + 1..]
     expect pruning.isolated_count(fewer) > 0
-      or not puzzle.pose(made.seed, made.language, fewer, made.tests, made.level).withheld
+      or not puzzle.pose(made.seed, made.language, fewer, made.tests(), made.level)
+        .withheld()
         .is_empty()
   }
 }
