@@ -4,6 +4,7 @@ import ./grammar { Grammar, Part }
 import ./levels { Level }
 import ./page { Page, left, letter_width, right }
 import ./puzzle { Puzzle }
+import ./questions { questions_of }
 import ./sentence { Sentence }
 import ./summary
 
@@ -104,7 +105,7 @@ pub fn draw(shown: Puzzle) -> Text uses nothing {
   truth = shown.language.grammar
   var key = Page(shown, "Key to {shown.language.name}")
   key.heading("Answers")
-  for question in shown.questions() {
+  for question in questions_of(shown) {
     draw_sentence(edit key, truth, question.letter, question.answer.sentence)
   }
 

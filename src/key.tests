@@ -150,7 +150,7 @@ fn expect_true_key(made: Puzzle) {
   expect (after_rules == "* The examples don’t settle all of this.")
     == rules.any(piece => piece.words.ends_with("*"))
 
-  var rows = made.questions().map(question => (read_row(svg, question.letter), question.answer))
+  var rows = questions_of(made).map(question => (read_row(svg, question.letter), question.answer))
   for at, example in made.examples { rows.push((read_row(svg, "{at + 1}"), example)) }
 
   withheld = read_withheld(svg)

@@ -1,4 +1,5 @@
 import ./drafting { make_puzzle }
+import ./questions { Question }
 import ./samples { Limit, ask_in_english, cat, cats, dog, dogs, sample_grammar, shortened_puzzle }
 import ./sentence { Phrase, Vocabulary }
 import ./soundness { expect_sound }
@@ -25,7 +26,7 @@ test "a test is withheld if two grammars that fit would order its endings differ
 
 test "seed 1's test E would be withheld from a graded sheet, since it takes a guess" {
   made = make_puzzle(1)
-  graded = pose(1, made.language, made.examples, [made.questions()[4].answer], :medium)
+  graded = pose(1, made.language, made.examples, [questions_of(made)[4].answer], :medium)
   expect graded.withheld().map(each => summary.describe_doubt(made.language.grammar, each.doubt))
     == ["No example has an adjective on a noun with -kom."]
 }
@@ -49,12 +50,12 @@ test "my own question comes last, or is withheld or refused, and the rest stays 
   expect made.examples == plain.examples
   expect_sound(made)
   if Evidence(plain.examples).doubt(plain.language.grammar.rules, answer, level) is some(doubt) {
-    expect made.questions() == plain.questions()
+    expect questions_of(made) == questions_of(plain)
     expect made.withheld().count(each => each == Withheld { test: answer, doubt }) == 1
   } else {
     letter = "ABCDEFG"[plain.tests().size..][..1]
-    expect made.questions()
-      == plain.questions() + [Question { letter, direction: :from_english, answer }]
+    expect questions_of(made)
+      == questions_of(plain) + [Question { letter, direction: :from_english, answer }]
     expect made.withheld() == plain.withheld()
   }
 }
@@ -63,7 +64,7 @@ test "my own question is withheld if the examples don't settle it" {
   plain = make_puzzle(12, 6)
   made = ask_in_english(plain, "The cat scared the sailors.")
   expect made.own_question == :withheld(made.withheld()[2])
-  expect made.questions() == plain.questions()
+  expect questions_of(made) == questions_of(plain)
   expect made.withheld().map(each => each.test.sentence.english())[2..]
     == ["The cat scared the sailors."]
   expect made.withheld()[2].doubt == :too_little_shown(:ending(:tense(:past)))

@@ -2,7 +2,8 @@
 import ./grammar { Ending }
 import ./hints
 import ./page { Page, left, letter_width, right }
-import ./puzzle { Direction, Puzzle }
+import ./puzzle { Puzzle }
+import ./questions { Direction, questions_of }
 
 const text_left = left + 36
 const example_height = 30
@@ -23,12 +24,12 @@ fn draw_examples(edit sheet: Page, shown: Puzzle) {
 }
 
 fn draw_questions(edit sheet: Page, shown: Puzzle, direction: Direction) {
-  questions = shown.questions().filter(question => question.direction == direction)
-  if questions.is_empty() { return }
+  asked = questions_of(shown).filter(question => question.direction == direction)
+  if asked.is_empty() { return }
 
   target: Text = if direction == :into_english { "English" } else { shown.language.name }
   sheet.heading("Translate into {target}")
-  for question in questions {
+  for question in asked {
     middle = sheet.y + 14
     sheet.marker(middle, question.letter)
     match direction {
