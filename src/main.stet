@@ -2,6 +2,7 @@
 import cli
 import io
 import system
+import ./asking
 import ./drafting { make_puzzle }
 import ./key
 import ./language
@@ -57,7 +58,7 @@ fn make_one(seed: u64, max_examples: Size?, level: Level?, ask: Text?) -> Puzzle
 
   typed = ask else return make_puzzle(seed, max_examples, level)
   asked = reading.read_sentence(language.invent(seed, level).0.vocabulary, typed)
-  make_puzzle(seed, max_examples, level).ask(asked)
+  asking.ask(make_puzzle(seed, max_examples, level), asked)
 }
 
 fn make_each(seed: u64, max_examples: Size?, wanted: [Level?], ask: Text?) -> List<Puzzle> {
@@ -132,7 +133,7 @@ fn main() -> u8 {
         "{prefix(failure.refused)} every test would be withheld; seed {failure.seed} needs --max-examples {failure.fewest_examples} or more",
       )
       reading.Mistake(mistake) => io.report(2, "decode: --ask: {mistake}")
-      puzzle.AlreadyShown(shown) => io.report(2, "decode: --ask: {shown}")
+      asking.AlreadyShown(shown) => io.report(2, "decode: --ask: {shown}")
       io.Error(reason) => io.report(3, "decode: {reason}")
     }
   }

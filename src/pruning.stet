@@ -25,9 +25,10 @@ spec fn is_needed(rules: Rules, examples: [Pair], tests: [Pair], level: Level?, 
   }
 }
 
+// The seed's tests alone need every example, with or without a question of the user's own.
 pub spec fn has_no_padding(puzzle: Puzzle) -> Bool {
   every at in 0..puzzle.examples.size {
-    is_needed(puzzle.language.grammar.rules, puzzle.examples, puzzle.tests(), puzzle.level, at)
+    is_needed(puzzle.language.grammar.rules, puzzle.examples, puzzle.seed_tests, puzzle.level, at)
   }
 }
 

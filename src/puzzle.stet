@@ -3,8 +3,6 @@ import ./fairness { Doubt, Evidence }
 import ./grammar { Grammar }
 import ./language { Language }
 import ./levels { Level }
-import ./pruning
-import ./questions { Direction, questions_of }
 import ./sentence { Sentence, is_well_formed }
 import ./solver { Pair }
 
@@ -99,7 +97,7 @@ proof fn test_is_unlike_example(truth: Grammar, examples: [Pair], test: Pair, ex
   }
 }
 
-// Every test reaches a Puzzle through this, which decides for itself which ones are fair.
+// The seed's tests reach a Puzzle through this, which decides for itself which ones are fair.
 pub fn pose(
   seed: u64,
   tongue: Language,
@@ -150,60 +148,15 @@ pub fn pose(
   }
 }
 
-// The sheet already has the sentence.
-pub type AlreadyShown = as_example(number: Int) | as_question(letter: Text, direction: Direction)
+// The user's own reaches it through this, which decides in the same way.
+pub fn Puzzle.with_own_question(self, asked: Sentence) -> Puzzle {
+  proved require @own_question is none and is_well_formed(asked)
+  proved require every pair in @examples + @seed_tests { pair.sentence != asked }
 
-pub AlreadyShown is Shown {
-  fn text(self) -> LogLine {
-    match self {
-      :as_example(number) => "example {number} would give the answer away"
-      :as_question(letter, :into_english) => "question {letter} would give the answer away"
-      :as_question(letter, :from_english) => "question {letter} already asks this"
-    }
-  }
-}
-
-// Returns the puzzle with the user's sentence as its last question, or withheld if it isn't fair.
-// The sentence has to keep to the language's vocabulary.
-pub fn Puzzle.ask(self, asked: Sentence) -> Puzzle uses nothing {
-  require @own_question is none
-  proved require is_well_formed(asked)
-
-  // It's refused just if the sheet already has it, in either language.
-  claim fails == (@examples + @tests()).any(pair => pair.sentence == asked)
-
-  claim if succeeds {
-    result.seed == @seed
-      and result.level == @level
-      and result.is_shortened == @is_shortened
-      and identical(result.language, @language)
-      and result.examples == @examples
-      and @withheld().is_prefix_of(result.withheld())
-  }
-
-  // Just what was asked is added, to the tests or else to those that are withheld.
-  claim if succeeds {
-    match result.own_question {
-      some(:posed(own)) => own.sentence == asked and result.tests() == @tests() + [own]
-      some(:withheld(own)) =>
-        own.test.sentence == asked and result.tests() == @tests() and result.withheld().has(own)
-      none => false
-    }
-  }
-
-  claim if succeeds and pruning.has_no_padding(self) { pruning.has_no_padding(result) }
+  claim result.own_question is some(own) and own.sentence() == asked
+  claim identical(result, Puzzle { ..self, own_question: result.own_question })
 
   test = Pair { sentence: asked, words: @language.say(asked) }
-  if @examples.find_where(example => example.sentence == asked) is some(at) {
-    fail AlreadyShown.as_example(at + 1)
-  }
-
-  for question in questions_of(self) {
-    if question.answer.sentence == asked {
-      fail AlreadyShown.as_question(question.letter, question.direction)
-    }
-  }
-
   evidence = Evidence(@examples)
   own_question: OwnQuestion = match evidence.doubt(@language.grammar.rules, test, @level) {
     none => :posed(test)

@@ -1,4 +1,5 @@
 // A small language that's written by hand, and sample puzzles, for the tests of several modules.
+import ./asking
 import ./drafting { make_puzzle }
 import ./grammar { Grammar, Letters, Part, Rules }
 import ./levels { Level }
@@ -57,10 +58,10 @@ pub fn sample_sentence(made: Puzzle, choice: u16) -> Sentence {
 }
 
 pub fn ask_in_english(made: Puzzle, typed: Str) -> Puzzle {
-  made.ask(reading.read_sentence(made.language.vocabulary, typed))
+  asking.ask(made, reading.read_sentence(made.language.vocabulary, typed))
 }
 
 // Returns the puzzle as it was, if it already has the chosen sentence.
 pub fn with_sample_question(made: Puzzle, choice: u16) -> Puzzle {
-  made.ask(sample_sentence(made, choice)) catch puzzle.AlreadyShown(_) { made }
+  asking.ask(made, sample_sentence(made, choice)) catch asking.AlreadyShown(_) { made }
 }

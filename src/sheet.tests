@@ -1,3 +1,4 @@
+import ./asking
 import ./drafting { make_puzzle }
 import ./drawings { after_marker, height_of, painted_on, under_heading, view_of, written_on }
 import ./levels { Level }
@@ -144,7 +145,7 @@ test "repeating a question is refused, with the letter that it has on that sheet
   svg = draw(plain)
   for test in plain.tests() {
     english = test.sentence.english()
-    expect plain.ask(test.sentence) fails :as_question(letter, direction)
+    expect asking.ask(plain, test.sentence) fails :as_question(letter, direction)
       and after_marker(svg, letter)[0]
         == if direction == :from_english { english } else { test.words.join(" ") }
   }
