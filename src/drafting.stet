@@ -1,5 +1,5 @@
 // Makes a seed's puzzle. Under a limit on examples, it makes several drafts and picks the best.
-import ./language
+import ./language { Invention }
 import ./levels { Level }
 import ./pruning
 import ./puzzle { Puzzle }
@@ -42,9 +42,11 @@ pub fn make_puzzle(seed: u64, max_examples: Size? = none, level: Level? = none) 
   }
 
   // The language is the seed's for this level, whatever the limit.
-  claim if succeeds { identical(result.language, language.invent(seed, level).0) }
+  claim if succeeds {
+    identical(result.language, language.invent(seed, level).language)
+  }
 
-  var (tongue, rng) = language.invent(seed, level)
+  var Invention { language: tongue, rng } = language.invent(seed, level)
   rules = tongue.grammar.rules
   var pool = selection.candidates(edit rng, tongue)
   tests = selection.choose_tests(edit rng, tongue.grammar, pool)

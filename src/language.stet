@@ -6,6 +6,9 @@ import ./sentence { Adjective, Noun, Sentence, Tense, Verb, Vocabulary }
 
 pub data Language { name: Text, vocabulary: Vocabulary, grammar: Grammar }
 
+// The rest of a puzzle is drawn from the generator that its language was.
+pub data Invention { language: Language, rng: Rng }
+
 // This restates the levels apart from `Level.allows`, so that a slip in either is found.
 pub spec fn Language.keeps_to(self, level: Level?) -> Bool {
   rules = @grammar.rules
@@ -168,9 +171,9 @@ table stream_of(level: Level?) -> Int {
   some(:hard)   => 4
 }
 
-fn invent_unlike(seed: u64, level: Level?, others: [Language]) -> (Language, Rng) {
-  claim result.0.keeps_to(level)
-  claim every other in others { result.0.is_unlike(other) }
+fn invent_unlike(seed: u64, level: Level?, others: [Language]) -> Invention {
+  claim result.language.keeps_to(level)
+  claim every other in others { result.language.is_unlike(other) }
 
   var rng = random.stream(seed, stream_of(level))
   rules = invent_rules(edit rng, level)
@@ -193,28 +196,30 @@ fn invent_unlike(seed: u64, level: Level?, others: [Language]) -> (Language, Rng
       grammar: Grammar { rules, lexicon },
     }
 
-    if not others.any(other => tongue.clashes_with(other)) { return (tongue, rng) }
+    if not others.any(other => tongue.clashes_with(other)) {
+      return Invention { language: tongue, rng }
+    }
   }
 }
 
-// Returns the seed's language at this level, and the generator for the rest of its puzzle. One
-// table's key mustn't spoil another's sheet, so each language avoids those that come before it.
-pub fn invent(seed: u64, level: Level?) -> (Language, Rng) {
-  claim result.0.keeps_to(level)
+// One table's key mustn't spoil another's sheet, so each of a seed's languages avoids those that
+// come before it.
+pub fn invent(seed: u64, level: Level?) -> Invention {
+  claim result.language.keeps_to(level)
 
   ungraded = invent_unlike(seed, none, [])
   if level is none { return ungraded }
-  easy = invent_unlike(seed, :easy, [ungraded.0])
+  easy = invent_unlike(seed, :easy, [ungraded.language])
   if level == :easy { return easy }
-  medium = invent_unlike(seed, :medium, [ungraded.0, easy.0])
+  medium = invent_unlike(seed, :medium, [ungraded.language, easy.language])
   if level == :medium { return medium }
-  invent_unlike(seed, :hard, [ungraded.0, easy.0, medium.0])
+  invent_unlike(seed, :hard, [ungraded.language, easy.language, medium.language])
 }
 
 pub proof fn no_key_spoils_another_sheet(seed: u64, level: Level?, other: Level?) {
   require level != other
   claim if invent(seed, level) returns first {
-    if invent(seed, other) returns second { first.0.is_unlike(second.0) }
+    if invent(seed, other) returns second { first.language.is_unlike(second.language) }
   }
 }
 

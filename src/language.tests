@@ -1,6 +1,6 @@
 import ./rudeness { listed_pieces, rude_words_in }
 
-fn from_seed(seed: u64, level: Level? = none) -> Language { invent(seed, level).0 }
+fn from_seed(seed: u64, level: Level? = none) -> Language { invent(seed, level).language }
 
 test "a language says each of its sentences in a different way, and politely" (
   seed: u64,
@@ -109,5 +109,5 @@ test "a name that's taken is avoided, even if no stem is" {
   first = from_seed(12)
   namesake = Language { ..from_seed(13), name: first.name }
   expect not first.clashes_with(from_seed(13))
-  expect invent_unlike(12, none, [namesake]).0.name != first.name
+  expect invent_unlike(12, none, [namesake]).language.name != first.name
 }

@@ -9,6 +9,7 @@ import ./language
 import ./levels { Level }
 import ./puzzle { Puzzle }
 import ./reading
+import ./sentence { Sentence }
 import ./sheet
 
 // Seeds that are chosen at random stay short enough to copy from a printed sheet.
@@ -43,31 +44,53 @@ table levels_for(choice: LevelChoice?) -> List<Level?> {
   some(:all)    => [:easy, :medium, :hard]
 }
 
+// All that the command line says about one puzzle.
+data Request { seed: u64, level: Level?, max_examples: Size?, ask: Text? }
+
+// Different puzzles get different names, so a sheet is never left beside another one's key. A name
+// has all that was requested, even a limit that turns out to change nothing.
+fn Request.file_name(self) -> Text {
+  var name = "puzzle-{@seed}"
+  if @level is some(level) { name.add("-{level.name}") }
+  if @max_examples is some(limit) { name.add("-max{limit}") }
+  if @ask is some(typed) { name.add("-ask-{reading.words_of(typed).join("-")}") }
+  name
+}
+
+fn Request.own_sentence(self) -> Sentence? {
+  typed = try @ask
+  reading.read_sentence(language.invent(@seed, @level).language.vocabulary, typed)
+}
+
+fn make_one(request: Request) -> Puzzle {
+  claim if succeeds { result.level == request.level }
+
+  // There's a question of the user's own just if one was typed, and it's that sentence.
+  claim if succeeds { (result.own_question is none) == (request.ask is none) }
+  claim if succeeds and result.own_question is some(own) {
+    request.ask is some(typed)
+      and reading.words_of(own.sentence().english()) == reading.words_of(typed)
+  }
+
+  // A mistake in the sentence is found first, since a higher limit wouldn't mend it.
+  asked = request.own_sentence()
+  made = make_puzzle(request.seed, request.max_examples, request.level)
+  if asked is some(sentence) { asking.ask(made, sentence) } else { made }
+}
+
 // The limit leaves these levels without a test, and `fewest_examples` would do for all of them.
 data LimitTooLow { seed: u64, refused: List<Level?>, fewest_examples: Size }
 
-// A mistake in the sentence is found first, since a higher limit wouldn't mend it.
-fn make_one(seed: u64, max_examples: Size?, level: Level?, ask: Text?) -> Puzzle {
-  claim if succeeds { result.level == level }
-
-  // There's a question of the user's own just if one was typed, and it's that sentence.
-  claim if succeeds { (result.own_question is none) == (ask is none) }
-  claim if succeeds and result.own_question is some(own) {
-    ask is some(text) and reading.words_of(own.sentence().english()) == reading.words_of(text)
+// Returns a puzzle for each request, in order. The requests all have the same seed.
+fn make_each(requests: [Request]) -> List<Puzzle> {
+  claim if succeeds {
+    result.map(made => made.level) == requests.map(request => request.level)
   }
 
-  typed = ask else return make_puzzle(seed, max_examples, level)
-  asked = reading.read_sentence(language.invent(seed, level).0.vocabulary, typed)
-  asking.ask(make_puzzle(seed, max_examples, level), asked)
-}
-
-fn make_each(seed: u64, max_examples: Size?, wanted: [Level?], ask: Text?) -> List<Puzzle> {
-  claim if succeeds { result.map(made => made.level) == wanted }
-
   var puzzles = List<Puzzle>(), refused = List<Level?>(), fewest_examples: Size = 0
-  for level in wanted {
-    made = make_one(seed, max_examples, level, ask) catch drafting.NoFairTest(failure) {
-      refused.push(level)
+  for request in requests {
+    made = make_one(request) catch drafting.NoFairTest(failure) {
+      refused.push(request.level)
       fewest_examples = max(fewest_examples, failure.fewest_examples)
       continue
     }
@@ -75,17 +98,11 @@ fn make_each(seed: u64, max_examples: Size?, wanted: [Level?], ask: Text?) -> Li
     puzzles.push(made)
   }
 
-  if not refused.is_empty() { fail LimitTooLow { seed, refused, fewest_examples } }
-  puzzles
-}
+  if not refused.is_empty() {
+    fail LimitTooLow { seed: requests[0].seed, refused, fewest_examples }
+  }
 
-// Different puzzles get different names, so a sheet is never left beside another one's key.
-fn file_name(made: Puzzle, options: Options) -> Text {
-  var name = "puzzle-{made.seed}"
-  if made.level is some(level) { name.add("-{level.name}") }
-  if options.max_examples is some(limit) { name.add("-max{limit}") }
-  if options.ask is some(typed) { name.add("-ask-{reading.words_of(typed).join("-")}") }
-  name
+  puzzles
 }
 
 // Begins a message about the puzzles at these levels.
@@ -99,13 +116,17 @@ fn run(options: Options) {
   claim before io.save(_, _) { Console.print never called }
 
   seed = options.seed else u64(Random.below(random_seed_limit))
-  puzzles = make_each(seed, options.max_examples, levels_for(options.level), options.ask)
+  requests = levels_for(options.level).map(level => {
+    Request { seed, level, max_examples: options.max_examples, ask: options.ask }
+  })
+
+  puzzles = make_each(requests)
 
   folder: Path = options.out?.path() else "."
   io.make_folders(folder)
   var saved = List<Path>()
-  for made in puzzles {
-    name = file_name(made, options)
+  for at, made in puzzles {
+    name = requests[at].file_name()
     sheet_path: Path = "{folder}/{name}.svg"
     key_path: Path = "{folder}/{name}-key.svg"
     io.save(sheet_path, sheet.draw(made))

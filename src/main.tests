@@ -408,11 +408,11 @@ test "no two puzzles share a file name" (first_seed: u64, second_seed: u64, limi
   var taken = Set<Text>()
   for seed in Set.of([first_seed, second_seed]) {
     for level in levels_for(none) + levels_for(:all) {
-      made = make_puzzle(seed, level: level)
-      sentences = made.language.vocabulary.sentences().filter(each => selection.is_natural(each))
+      vocabulary = language.invent(seed, level).language.vocabulary
+      sentences = vocabulary.sentences().filter(each => selection.is_natural(each))
       for max_examples in Set.of<Size?>([none, limits[0], limits[1]]) {
         for ask in [none] + sentences.map(each => some(each.english())) {
-          name = file_name(made, Options { seed, out: none, max_examples, level: none, ask })
+          name = Request { seed, level, max_examples, ask }.file_name()
           expect not taken.has(name) and not taken.has("{name}-key")
           taken.extend([name, "{name}-key"])
         }

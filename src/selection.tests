@@ -1,8 +1,10 @@
+import ./language { Invention }
+
 test "the tests use the whole language, and the examples are contrasts that settle them" (
   seed: u64,
   level: Level?,
 ) {
-  var (tongue, rng) = language.invent(seed, level)
+  var Invention { language: tongue, rng } = language.invent(seed, level)
   rules = tongue.grammar.rules
   pool = candidates(edit rng, tongue)
   tests = choose_tests(edit rng, tongue.grammar, pool)
@@ -22,7 +24,7 @@ test "the tests use the whole language, and the examples are contrasts that sett
 }
 
 test "a minimal pair is still found when no example has its partner in the pool" {
-  var (tongue, rng) = language.invent(12, :easy)
+  var Invention { language: tongue, rng } = language.invent(12, :easy)
   rules = tongue.grammar.rules
   sentences = candidates(edit rng, tongue)
   tests = choose_tests(edit rng, tongue.grammar, sentences)
