@@ -4,7 +4,6 @@ import server/scenarios {
 }
 import ./drawings
 import ./rudeness { rude_words_on }
-import ./selection
 import ./solver
 
 fn with_tool(scene: fn()) { scenarios.run(main, autostart: false, scene) }
@@ -408,8 +407,7 @@ test "no two puzzles share a file name" (first_seed: u64, second_seed: u64, limi
   var taken = Set<Text>()
   for seed in Set.of([first_seed, second_seed]) {
     for level in levels_for(none) + levels_for(:all) {
-      vocabulary = language.invent(seed, level).language.vocabulary
-      sentences = vocabulary.sentences().filter(each => selection.is_natural(each))
+      sentences = language.invent(seed, level).language.vocabulary.natural_sentences()
       for max_examples in Set.of<Size?>([none, limits[0], limits[1]]) {
         for ask in [none] + sentences.map(each => some(each.english())) {
           name = Request { seed, level, max_examples, ask }.file_name()

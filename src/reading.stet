@@ -1,8 +1,7 @@
 // Reads an English sentence that someone has typed, of the kind that puzzles use.
 import unicode
 import ./grammar { Part }
-import ./selection { is_natural }
-import ./sentence { Sentence, Verb, Vocabulary, is_well_formed }
+import ./sentence { Sentence, Verb, Vocabulary, is_natural, is_well_formed }
 
 // What's wrong with the sentence.
 pub type Mistake =
@@ -80,6 +79,6 @@ pub fn read_sentence(vocabulary: Vocabulary, typed: Str) -> Sentence {
   }
 
   words = words_of(typed)
-  vocabulary.sentences().first_where(each => is_natural(each) and words_of(each.english()) == words)
+  vocabulary.natural_sentences().first_where(each => words_of(each.english()) == words)
     else fail find_mistake(vocabulary, words)
 }

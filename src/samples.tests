@@ -5,7 +5,6 @@ import ./grammar { Grammar, Letters, Part, Rules }
 import ./levels { Level }
 import ./puzzle { Puzzle }
 import ./reading
-import ./selection
 import ./sentence { Phrase, Sentence }
 
 pub const cat = Phrase { noun: :cat }
@@ -53,7 +52,7 @@ pub fn shortened_puzzle(seed: u64, limit: Limit?, level: Level? = none) -> Puzzl
 
 // Returns one of the sentences that may be asked in this puzzle's language.
 pub fn sample_sentence(made: Puzzle, choice: u16) -> Sentence {
-  sentences = made.language.vocabulary.sentences().filter(each => selection.is_natural(each))
+  sentences = made.language.vocabulary.natural_sentences()
   sentences[Int(choice) % sentences.size]
 }
 

@@ -16,18 +16,11 @@ const intransitive_test_count = 2
 // Contrasts are scored against a sample of the rivals, since there can be thousands.
 const rival_sample_size = 24
 
-// "The cat sees the cat" would be puzzling in English, and two adjectives make a long sentence.
-pub fn is_natural(sentence: Sentence) -> Bool {
-  object = sentence.object else return true
-  object.noun != sentence.subject.noun
-    and (object.adjective is none or sentence.subject.adjective is none)
-}
-
 // Returns the sentences that a puzzle may use, in a random order.
 pub fn candidates(edit rng: Rng, tongue: Language) -> List<Pair> {
   claim solver.is_grammatical(tongue.grammar, result)
 
-  var sentences = tongue.vocabulary.sentences().filter(sentence => is_natural(sentence))
+  var sentences = tongue.vocabulary.natural_sentences()
   rng.shuffle(edit sentences)
   sentences.map(sentence => Pair { sentence, words: tongue.say(sentence) })
 }

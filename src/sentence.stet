@@ -1,4 +1,5 @@
-// What a sentence means, apart from any language, and how English says it.
+// What a sentence means, apart from any language, how English says it, and which sentences a
+// puzzle may use.
 
 // Every word here has to show its number or tense in English, which rules out "sheep" and "hit".
 pub table Noun | plural: Str {
@@ -154,4 +155,23 @@ pub fn Vocabulary.sentences(self) -> List<Sentence> {
   }
 
   sentences
+}
+
+// "The cat sees the cat" would be puzzling in English, and two adjectives make a long sentence.
+pub fn is_natural(sentence: Sentence) -> Bool {
+  object = sentence.object else return true
+  object.noun != sentence.subject.noun
+    and (object.adjective is none or sentence.subject.adjective is none)
+}
+
+// Returns the sentences that a puzzle may use, whether the seed or the user chooses them.
+pub fn Vocabulary.natural_sentences(self) -> List<Sentence> {
+  claim every sentence in result { is_well_formed(sentence) and is_natural(sentence) }
+  claim every sentence: Sentence {
+    if is_well_formed(sentence) and @has_words_of(sentence) and is_natural(sentence) {
+      result.has(sentence)
+    }
+  }
+
+  @sentences().filter(sentence => is_natural(sentence))
 }
