@@ -44,8 +44,8 @@ Languages:
   same colors and border.
 - Words use only the letters a to z. No stem contains another stem or an ending, or is one of the
   English words that puzzles use, such as "dog".
-- The rude list is `rude_pieces` in src/language.stet. A language is spelled afresh if its name, or
-  one of its stems followed by up to two of its endings, has one of those pieces.
+- The rude list is in src/rude_list.stet. A language is spelled afresh if its name, or one of its
+  stems followed by up to two of its endings, has one of those pieces.
 
 Examples and tests:
 - A close contrast differs in at most two things: a word, a number, a tense, or who acts on whom.

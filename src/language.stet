@@ -2,6 +2,7 @@
 import random { Rng }
 import ./grammar { Ending, Grammar, Lexicon, Part, Rules, says }
 import ./levels { Level }
+import ./rude_list { is_rude }
 import ./sentence { Adjective, Noun, Sentence, Tense, Verb, Vocabulary }
 
 pub data Language { name: Text, vocabulary: Vocabulary, grammar: Grammar }
@@ -49,14 +50,6 @@ type Sounds { style: Style, consonants: List<u8>, vowels: List<u8>, closers: Lis
 // There's no c, q or x, since readers of English disagree on how to say them.
 const all_consonants = "bdfghjklmnprstvwyz"
 const vowel_sets: List<Text> = ["aiu", "aeio", "aeiu", "aeiou", "aeiou"]
-
-// The sheet may be handed to children. This is a courtesy, and no list could be complete.
-const rude_pieces = """
-  anal anus boner bum dago darki dik dildo dyke fag fak fap fart fuk gay homo injun jap jew jiz
-  kafir kike kok kum kunt lesbo milf molest moron nazi neg nig nude paki pedo penis perv pimp pis
-  porn pube pusi pussi pusy puta rape sambo semen shit slut smut sod spaz sperm tard tit turd vag
-  vulva wank wog wop yid
-  """
 
 fn pick<T: Copy>(edit rng: Rng, items: [T]) -> T {
   rng.choice(items) else panic("there's always something to choose from")
@@ -132,8 +125,6 @@ fn Sounds.coin_each(self, edit rng: Rng, patterns: Str, count: Size) -> List<Tex
   for first in rng.sample(@consonants, count) { spellings.push(@coin(edit rng, patterns, first)) }
   spellings
 }
-
-pub fn is_rude(word: Str) -> Bool { rude_pieces.words().any(piece => word.contains(piece)) }
 
 // A stem such as "dog" would mislead, since it would mean something else.
 fn is_english(stem: Str) -> Bool {

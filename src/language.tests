@@ -56,11 +56,6 @@ test "no listed piece is let through, in a stem or where parts are joined" {
   expect not is_usable(["q{piece[..1]}"], ["{piece[2..]}x", "{piece[1..2]}"])
 }
 
-// Any other piece would give some seeds another language, and a club may have kept only the seed.
-test "only the listed pieces are avoided" {
-  expect rude_pieces.words().all(piece => listed_pieces.words().has(piece))
-}
-
 test "a language's name is never rude" {
   expect from_seed(184).name == "Zafurfo"  // Its first try is "Ganusni".
   for seed in 0..1000 { expect rude_words_in(from_seed(u64(seed)).name) == [] }

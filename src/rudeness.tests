@@ -1,5 +1,5 @@
 // The owner's list of rude pieces, for the tests of several modules. It's kept apart from the list
-// in language.stet, so that a piece that's lost there is still looked for here.
+// in rude_list.stet, so that a piece that's lost there is still looked for here.
 import ./drawings { written_on }
 
 pub const listed_pieces = """

@@ -3,7 +3,7 @@
 part proofs/solver
 
 import ./grammar { Grammar, Lexicon, Part, Rules, Shape, is_stem_of, says, spells }
-import ./language
+import ./rude_list
 import ./sentence { Sentence, Vocabulary, is_well_formed }
 
 // A sentence in both languages.
@@ -346,7 +346,7 @@ pub type Dissent =
 
 // A rival may cut words in other places, and so spell a rude one that the language never would.
 pub fn Dissent.is_rude(self) -> Bool {
-  self is :says(words) and words.any(word => language.is_rude(word))
+  self is :says(words) and words.any(word => rude_list.is_rude(word))
 }
 
 // The grammar translates the test as the key does, in both directions.
