@@ -57,6 +57,10 @@ pub data Rules {
   verb_agreement: VerbAgreement,
 }
 
+pub fn Rules.has_both_agreements(self) -> Bool {
+  @adjective_agreement != :bare and @verb_agreement != :absent
+}
+
 pub type Ending = plural | case | tense(Tense) | agreement
 
 // A meaningful piece of a word: a stem or an ending.
@@ -70,6 +74,11 @@ pub type Lexicon = Map<Part, Letters>
 
 // The lexicon of a grammar that's worked out from examples has only the parts that they show.
 pub data Grammar { rules: Rules, lexicon: Lexicon }
+
+// This is for a language's own grammar, and not a rival, which may lack the part.
+pub fn Grammar.spelling(self, part: Part) -> Str {
+  @lexicon.get(part) else panic("a language spells every part that it uses")
+}
 
 fn shape(stem: Part, first: Ending?, second: Ending?) -> Shape {
   var parts: Shape = [stem]

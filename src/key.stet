@@ -1,14 +1,12 @@
 // Draws the answer key, which splits each word into labeled parts.
 import ./fairness { Evidence }
 import ./grammar { Grammar, Part }
-import ./levels { Level }
-import ./page { Page, left, letter_width, right }
+import ./page { Page, left, letter_width, right, text_left }
 import ./puzzle { Puzzle }
 import ./questions { questions_of }
 import ./sentence { Sentence }
 import ./summary
 
-const text_left = left + 36
 const row_height = 39
 const reason_height = 22
 const word_gap = 10
@@ -28,10 +26,10 @@ table color_of(part: Part) -> Str {
 // Draws one word as a run of touching tiles, and returns where it ends.
 fn draw_word(edit key: Page, truth: Grammar, parts: [Part], start: Int) -> Int {
   // Both kinds of agreement give a sentence up to seven endings, which would run into its English.
-  padding = if Level.hard.allows(truth.rules) { 6 } else { 8 }
+  padding = if truth.rules.has_both_agreements() { 6 } else { 8 }
   var x = start
   for part in parts {
-    letters = truth.lexicon.get(part) else panic("a language spells every part that it uses")
+    letters = truth.spelling(part)
     label = summary.label(truth.rules.case, part)
     width = max(letters.size * letter_width, label.size * 7) + padding
     key.box(x, key.y + 3, width, 20, color_of(part))

@@ -11,6 +11,6 @@ pub fn Level.allows(self, rules: Rules) -> Bool {
       and rules.case == :accusative
       and not (rules.marks_present or adjectives_agree or verbs_agree)
     :medium => rules.case != :ergative and adjectives_agree != verbs_agree
-    :hard => adjectives_agree and verbs_agree and rules.order != :svo
+    :hard => rules.has_both_agreements() and rules.order != :svo
   }
 }

@@ -10,6 +10,9 @@ const margin = 48
 pub const left = margin
 pub const right = width - margin
 
+// A row's text starts here, after its marker.
+pub const text_left = left + 36
+
 const sans = "Helvetica, Arial, 'Liberation Sans', sans-serif"
 const serif = "Georgia, 'Liberation Serif', serif"
 

@@ -1,11 +1,10 @@
 // Draws the sheet that a solver is handed.
 import ./grammar { Ending }
 import ./hints
-import ./page { Page, left, letter_width, right }
+import ./page { Page, left, letter_width, right, text_left }
 import ./puzzle { Puzzle }
 import ./questions { Direction, questions_of }
 
-const text_left = left + 36
 const example_height = 30
 const question_height = 58
 

@@ -34,7 +34,7 @@ pub fn meaning(case: Case, part: Part) -> Text {
 
 // Returns the part as a dictionary would write it, with a hyphen before an ending.
 pub fn headword(truth: Grammar, part: Part) -> Text {
-  letters = truth.lexicon.get(part) else panic("a language spells every part that it uses")
+  letters = truth.spelling(part)
   if part is :ending(_) { "-{letters}" } else { letters }
 }
 
