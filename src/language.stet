@@ -4,6 +4,7 @@ import ./grammar { Ending, Grammar, Lexicon, Part, Rules, says }
 import ./levels { Level }
 import ./rude_list { is_rude }
 import ./sentence { Adjective, Noun, Sentence, Tense, Verb, Vocabulary }
+import ./streams { Stream }
 
 pub data Language { name: Text, vocabulary: Vocabulary, grammar: Grammar }
 
@@ -154,19 +155,18 @@ fn Language.clashes_with(self, other: Language) -> Bool {
   })
 }
 
-// Each of a seed's puzzles has its own random numbers. Stream 1 draws the pages' border.
-table stream_of(level: Level?) -> Int {
-  none          => 0
-  some(:easy)   => 2
-  some(:medium) => 3
-  some(:hard)   => 4
+table stream_of(level: Level?) -> Stream {
+  none          => :ungraded_puzzle
+  some(:easy)   => :easy_puzzle
+  some(:medium) => :medium_puzzle
+  some(:hard)   => :hard_puzzle
 }
 
 fn invent_unlike(seed: u64, level: Level?, others: [Language]) -> Invention {
   claim result.language.keeps_to(level)
   claim every other in others { result.language.is_unlike(other) }
 
-  var rng = random.stream(seed, stream_of(level))
+  var rng = stream_of(level).start(seed)
   rules = invent_rules(edit rng, level)
   vocabulary = invent_vocabulary(edit rng, level)
   stem_parts = stems_of(vocabulary)

@@ -1,7 +1,7 @@
 // An SVG page that's filled from the top down. Lengths are in CSS pixels.
 import markup
-import random
 import ./puzzle { Puzzle }
+import ./streams { Stream }
 
 // A4. A page that has more on it is shrunk to fit.
 pub const width = 794
@@ -99,7 +99,7 @@ fn Page.band(edit self, seed: u64) {
   half_height = 3
 
   // Colors run along the diagonals, which makes diamonds. Every third one is left as background.
-  var rng = random.stream(seed, 1)
+  var rng = Stream.border.start(seed)
   theme = @theme
   stripes = List.filled_by(half_width + half_height + 1, at => {
     if at % 3 == 2 {
