@@ -5,7 +5,7 @@ import ./page { Page, left, letter_width, right, text_left }
 import ./puzzle { Puzzle }
 import ./questions { questions_of }
 import ./sentence { Sentence }
-import ./summary
+import ./summary { RuleLine }
 
 const row_height = 39
 const reason_height = 22
@@ -60,14 +60,23 @@ fn draw_sentence(edit key: Page, truth: Grammar, marker: Str?, sentence: Sentenc
   key.y += row_height
 }
 
+// Only a graded key stars the rules that the examples don't settle.
+fn starred_rules(shown: Puzzle, rules: [RuleLine]) -> List<RuleLine> {
+  if shown.level is none { return [] }
+
+  evidence = Evidence(shown.examples)
+  rules.filter(rule => summary.is_unsettled(evidence, rule))
+}
+
 fn draw_rules(edit key: Page, shown: Puzzle) {
-  evidence: Evidence? = if shown.level is none { none } else { Evidence(shown.examples) }
-  rules = summary.describe_rules(shown.language.grammar, evidence)
+  rules = summary.describe_rules(shown.language.grammar)
+  starred = starred_rules(shown, rules)
   key.heading("How it works")
-  for rule in rules { key.line(:body, rule) }
-  if rules.any(rule => rule.ends_with(summary.star)) {
-    key.line(:note, "* The examples don’t settle all of this.")
+  for rule in rules {
+    key.line(:body, if starred.has(rule) { "{rule.text} *" } else { rule.text })
   }
+
+  if not starred.is_empty() { key.line(:note, "* The examples don’t settle all of this.") }
 }
 
 fn draw_dictionary(edit key: Page, truth: Grammar) {

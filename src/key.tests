@@ -109,7 +109,7 @@ fn names_of(case: Case, part: Part) -> (Text, Text) {
 // Writes out the rules of each grammar that fits, with a "q", which no language has, for each
 // ending that the examples don't show. The key's line has a star unless they all have it.
 fn expected_rules(made: Puzzle) -> List<Text> {
-  lines = summary.describe_rules(made.language.grammar)
+  lines = samples.rules_in_words(made.language.grammar)
   if made.level is none { return lines }
 
   endings: List<Ending> = [
@@ -126,7 +126,7 @@ fn expected_rules(made: Puzzle) -> List<Text> {
     for ending in endings { _ = rival.lexicon.get_or_insert(:ending(ending), "q") }
   }
 
-  keys = rivals.map(rival => summary.describe_rules(rival))
+  keys = rivals.map(rival => samples.rules_in_words(rival))
   lines.map(line => if keys.all(other => other.has(line)) { line } else { "{line} *" })
 }
 

@@ -6,6 +6,7 @@ import ./levels { Level }
 import ./puzzle { Puzzle }
 import ./reading
 import ./sentence { Phrase, Sentence }
+import ./summary
 
 pub const cat = Phrase { noun: :cat }
 pub const cats = Phrase { noun: :cat, is_plural: true }
@@ -38,6 +39,10 @@ pub fn sample_grammar(rules: Rules = plain_rules) -> Grammar {
   ]
 
   Grammar { rules, lexicon: Map.of_pairs(spellings) }
+}
+
+pub fn rules_in_words(truth: Grammar) -> List<Text> {
+  summary.describe_rules(truth).map(line => line.text)
 }
 
 // These limits run from refusing most seeds to changing few of them.

@@ -92,7 +92,10 @@ fn describe_agreement(speaker: Grammar) -> Text? {
   "A verb agrees with a plural {whose} by taking {try ending(speaker, :agreement)}, which comes {side} any tense ending."
 }
 
-type Topic = order | case | plural | adjectives | tenses | agreement
+pub type Topic = order | case | plural | adjectives | tenses | agreement
+
+// One of the key's rules, in words.
+pub data RuleLine { topic: Topic, text: Text }
 
 // Returns none if the grammar has no such rule, or doesn't spell an ending that it would name.
 fn describe(speaker: Grammar, topic: Topic) -> Text? {
@@ -106,30 +109,26 @@ fn describe(speaker: Grammar, topic: Topic) -> Text? {
   }
 }
 
-// A rival that doesn't spell one of the line's endings counts as differing, since it would fit with
-// any spelling.
-fn is_unsettled(evidence: Evidence, topic: Topic, line: Text) -> Bool {
-  claim result == any rival: Grammar {
-    solver.fits(rival, evidence.examples) and describe(rival, topic) != line
-  }
-
-  evidence.rivals.any(rival => describe(rival, topic) != line)
-}
-
-pub const star = " *"
-
-// If there's evidence, the rules that it doesn't settle end in a star.
-pub fn describe_rules(truth: Grammar, evidence: Evidence? = none) -> List<Text> {
+pub fn describe_rules(truth: Grammar) -> List<RuleLine> {
   has_adjectives = truth.lexicon.any((part, _) => part is :adjective(_))
-  var lines = List<Text>()
+  var lines = List<RuleLine>()
   for topic in Topic.all {
     if topic == :adjectives and not has_adjectives { continue }
-    var line = describe(truth, topic) else continue
-    if evidence is some(known) and is_unsettled(known, topic, line) { line.add(star) }
-    lines.push(line)
+    text = describe(truth, topic) else continue
+    lines.push(RuleLine { topic, text })
   }
 
   lines
+}
+
+// A rival that doesn't spell one of the line's endings counts as differing, since it would fit with
+// any spelling.
+pub fn is_unsettled(evidence: Evidence, line: RuleLine) -> Bool {
+  claim result == any rival: Grammar {
+    solver.fits(rival, evidence.examples) and describe(rival, line.topic) != line.text
+  }
+
+  evidence.rivals.any(rival => describe(rival, line.topic) != line.text)
 }
 
 pub fn describe_doubt(truth: Grammar, doubt: Doubt) -> Text {

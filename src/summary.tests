@@ -1,12 +1,12 @@
 import ./grammar { Rules }
 import ./rudeness { listed_pieces, rude_words_in }
-import ./samples { cat, cats, dog, dogs, plain_rules, sample_grammar }
+import ./samples { cat, cats, dog, dogs, plain_rules, rules_in_words, sample_grammar }
 import ./sentence { Phrase, Sentence, Tense }
 import ./solver { Pair }
 import ./student { Student }
 
 test "a plain grammar is described" {
-  expect describe_rules(sample_grammar()) == [
+  expect rules_in_words(sample_grammar()) == [
     "The word order is subject, then object, then verb.",
     "The object, the one that something is done to, takes -n (the accusative case).",
     "A plural noun takes -ki, which comes before -n in a word that has both.",
@@ -26,7 +26,7 @@ test "a grammar that differs in every rule is described" {
     verb_agreement: :object_after_tense,
   }
 
-  expect describe_rules(sample_grammar(rules)) == [
+  expect rules_in_words(sample_grammar(rules)) == [
     "The word order is verb, then object, then subject.",
     "The subject takes -n, but only if it’s an agent who acts on an object (the ergative case).",
     "A plural noun takes -ki, which comes after -n in a word that has both.",
@@ -37,7 +37,7 @@ test "a grammar that differs in every rule is described" {
 }
 
 test "no two grammars in the repertoire have the same description" {
-  descriptions = grammar.repertoire().map(rules => describe_rules(sample_grammar(rules)))
+  descriptions = grammar.repertoire().map(rules => rules_in_words(sample_grammar(rules)))
   expect Set.of(descriptions).size == descriptions.size
 }
 
@@ -70,7 +70,7 @@ test "every grammar in the repertoire translates as its description says" {
   sentences = varied_sentences()
   for rules in grammar.repertoire() {
     truth = sample_grammar(rules)
-    reader = Student { rules: describe_rules(truth), stems }
+    reader = Student { rules: rules_in_words(truth), stems }
     for sentence in sentences {
       expect truth.translate(sentence) == reader.translate(sentence)
     }
@@ -120,9 +120,10 @@ fn starred(sentences: [Sentence]) -> List<Text> {
     words: truth.translate(sentence) else panic("it has every part"),
   })
 
-  describe_rules(truth, Evidence(examples))
-    .filter(line => line.ends_with(". *"))
-    .map(line => line.words().list()[..2].join(" "))
+  evidence = Evidence(examples)
+  describe_rules(truth)
+    .filter(line => is_unsettled(evidence, line))
+    .map(line => line.text.words().list()[..2].join(" "))
 }
 
 test "a rule keeps its star until the examples settle all of it" {
