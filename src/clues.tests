@@ -1,17 +1,9 @@
 import ./referee
-import ./samples { cat, cats, dog, dogs, plain_rules }
-import ./sentence { Tense, Vocabulary }
+import ./samples { cat, cats, dog, dogs, plain_rules, sees, sings }
+import ./sentence { Vocabulary }
 
 const big_cat = Phrase { noun: :cat, adjective: :big }
 const big_cats = Phrase { noun: :cat, is_plural: true, adjective: :big }
-
-fn sings(subject: Phrase, tense: Tense = :present) -> Sentence {
-  Sentence { subject, verb: :sing, tense }
-}
-
-fn sees(subject: Phrase, object: Phrase, tense: Tense = :present) -> Sentence {
-  Sentence { subject, verb: :see, tense, object }
-}
 
 // Clues don't depend on how the words are spelled.
 fn unspelled(sentences: [Sentence]) -> List<Pair> {

@@ -1,7 +1,7 @@
-import ./samples { cat, cats, dog, dogs, plain_rules, sample_grammar }
+import ./samples { cat, cats, dog, dogs, plain_rules, sample_grammar, translated }
 
 fn say(rules: Rules, sentence: Sentence) -> Text {
-  (sample_grammar(rules).translate(sentence) else panic("the sample has every part")).join(" ")
+  translated(sentence, sample_grammar(rules)).words.join(" ")
 }
 
 const cat_sees_dog = Sentence { subject: cat, verb: :see, object: dog }

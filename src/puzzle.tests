@@ -1,25 +1,18 @@
 import ./drafting { make_puzzle }
 import ./questions { questions_of }
-import ./samples { cat, cats, dog, dogs, sample_grammar }
+import ./samples { cat, cats, dog, dogs, sample_grammar, sees, sings, translated }
 import ./sentence { Vocabulary }
 import ./summary
 
 test "a test is withheld if two grammars that fit would order its endings differently" {
   vocabulary = Vocabulary { nouns: [:cat, :dog], verbs: [:see, :sing], adjectives: [] }
   tongue = Language { name: "Sample", vocabulary, grammar: sample_grammar() }
-  sentences: List<Sentence> = [
-    Sentence { subject: cat, verb: :sing },
-    Sentence { subject: dogs, verb: :sing },
-    Sentence { subject: cats, verb: :see, object: dog },
-    Sentence { subject: dog, verb: :see, object: cat },
-    Sentence { subject: cats, verb: :sing },
-    Sentence { subject: dog, verb: :see, object: cats },
-  ]
-
-  pairs = sentences.map(sentence => Pair { sentence, words: tongue.say(sentence) })
-  puzzle = pose(0, tongue, pairs[..4], pairs[4..], none)
-  expect puzzle.tests() == [pairs[4]]
-  expect puzzle.withheld().map(each => each.test) == [pairs[5]]
+  examples =
+    [sings(cat), sings(dogs), sees(cats, dog), sees(dog, cat)].map(each => translated(each))
+  (settled, disputed) = (translated(sings(cats)), translated(sees(dog, cats)))
+  puzzle = pose(0, tongue, examples, [settled, disputed], none)
+  expect puzzle.tests() == [settled]
+  expect puzzle.withheld().map(each => each.test) == [disputed]
   expect puzzle.withheld()[0].doubt is :disputed(_)
 }
 

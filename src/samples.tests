@@ -5,13 +5,22 @@ import ./grammar { Grammar, Letters, Part, Rules }
 import ./levels { Level }
 import ./puzzle { Puzzle }
 import ./reading
-import ./sentence { Phrase, Sentence }
+import ./sentence { Phrase, Sentence, Tense }
+import ./solver { Pair }
 import ./summary
 
 pub const cat = Phrase { noun: :cat }
 pub const cats = Phrase { noun: :cat, is_plural: true }
 pub const dog = Phrase { noun: :dog }
 pub const dogs = Phrase { noun: :dog, is_plural: true }
+
+pub fn sings(subject: Phrase, tense: Tense = :present) -> Sentence {
+  Sentence { subject, verb: :sing, tense }
+}
+
+pub fn sees(subject: Phrase, object: Phrase, tense: Tense = :present) -> Sentence {
+  Sentence { subject, verb: :see, tense, object }
+}
 
 pub const plain_rules = Rules {
   order: :sov,
@@ -39,6 +48,10 @@ pub fn sample_grammar(rules: Rules = plain_rules) -> Grammar {
   ]
 
   Grammar { rules, lexicon: Map.of_pairs(spellings) }
+}
+
+pub fn translated(sentence: Sentence, truth: Grammar = sample_grammar()) -> Pair {
+  Pair { sentence, words: truth.translate(sentence) else panic("the sample has every part") }
 }
 
 pub fn rules_in_words(truth: Grammar) -> List<Text> {

@@ -1,5 +1,4 @@
-import ./samples { cat, cats, dog, dogs, plain_rules, sample_grammar }
-import ./sentence { Phrase, Tense }
+import ./samples { cat, cats, dog, dogs, sample_grammar, sees, sings, translated }
 
 fn pair(sentence: Sentence, text: Str) -> Pair {
   Pair { sentence, words: text.words().map(word => copy word) }
@@ -8,9 +7,6 @@ fn pair(sentence: Sentence, text: Str) -> Pair {
 fn objection(examples: [Pair], answer: Pair) -> Dissent? {
   first_dissent(fitting_grammars(examples), answer)
 }
-
-fn sings(subject: Phrase) -> Sentence { Sentence { subject, verb: :sing } }
-fn sees(subject: Phrase, object: Phrase) -> Sentence { Sentence { subject, verb: :see, object } }
 
 test "one sentence doesn't say which word is which" {
   nouns = fitting_grammars([pair(sings(cat), "miro lalo")])
@@ -92,8 +88,7 @@ fn sample_sentences() -> List<Sentence> {
 
 fn pair_in(truth: Grammar, index: u8) -> Pair {
   sentences = sample_sentences()
-  sentence = sentences[Int(index) % sentences.size]
-  Pair { sentence, words: truth.translate(sentence) else panic("the sample has every part") }
+  translated(sentences[Int(index) % sentences.size], truth)
 }
 
 test "the search finds the true grammar, and only grammars that fit" (

@@ -1,8 +1,7 @@
 import ./grammar { Rules }
 import ./rudeness { listed_pieces, rude_words_in }
-import ./samples { cat, cats, dog, dogs, plain_rules, rules_in_words, sample_grammar }
+import ./samples { cat, cats, dog, dogs, plain_rules, rules_in_words, sample_grammar, translated }
 import ./sentence { Phrase, Sentence, Tense }
-import ./solver { Pair }
 import ./student { Student }
 
 test "a plain grammar is described" {
@@ -114,14 +113,8 @@ test "a doubt has no rude word, whatever a rival says" {
 
 // Returns the first two words of each rule that these examples leave starred.
 fn starred(sentences: [Sentence]) -> List<Text> {
-  truth = sample_grammar()
-  examples = sentences.map(sentence => Pair {
-    sentence,
-    words: truth.translate(sentence) else panic("it has every part"),
-  })
-
-  evidence = Evidence(examples)
-  describe_rules(truth)
+  evidence = Evidence(sentences.map(sentence => translated(sentence)))
+  describe_rules(sample_grammar())
     .filter(line => is_unsettled(evidence, line))
     .map(line => line.text.words().list()[..2].join(" "))
 }
