@@ -1,6 +1,16 @@
 // Reads back what a page says, for the tests of several modules.
 
-pub data Written { x: Int, y: Int, font_size: Int, anchor: Text, words: Text }
+// A reader tells the kinds of text apart by size. These are kept apart from the fonts in page.stet.
+pub table Lettering | size: Int {
+  title             | 36
+  heading           | 19
+  invented          | 15  // a sentence on the sheet, or a tile or a headword in the key
+  body              | 14  // English on the sheet, or a rule in the key
+  note              | 12  // the small print, such as a reason, or a row's letter or number
+  label             | 10  // what's under a tile
+}
+
+pub data Written { x: Int, y: Int, lettering: Lettering, anchor: Text, words: Text }
 pub data Painted { x: Int, y: Int, width: Int, height: Int, color: Text }
 
 fn attribute(element: Str, name: Str) -> Text {
@@ -10,6 +20,11 @@ fn attribute(element: Str, name: Str) -> Text {
 
 fn number(element: Str, name: Str) -> Int {
   attribute(element, name).to_int() else panic("{name} isn't a whole number")
+}
+
+fn lettering_of(element: Str) -> Lettering {
+  size = number(element, "font-size")
+  Lettering.all.first_where(each => each.size == size) else panic("no text should have size {size}")
 }
 
 pub fn width_of(svg: Str) -> Int { number(svg, "width") }
@@ -29,7 +44,7 @@ pub fn written_on(svg: Str) -> List<Written> {
   svg.lines().filter(line => line.starts_with("<text ")).map(line => Written {
     x: number(line, "x"),
     y: number(line, "y"),
-    font_size: number(line, "font-size"),
+    lettering: lettering_of(line),
     anchor: attribute(line, "text-anchor"),
     words: line.trim_suffix("</text>").cut_last('>').1 else panic("the tag doesn't end"),
   })
@@ -53,8 +68,6 @@ pub fn after_marker(svg: Str, marker: Str) -> List<Text> {
   copy pieces[at + 1..]
 }
 
-const heading_size = 19
-
 // Returns the page's title, and what's written beside it.
 pub fn top_of(svg: Str) -> List<Text> {
   pieces = written_on(svg)
@@ -64,9 +77,9 @@ pub fn top_of(svg: Str) -> List<Text> {
 // Returns the pieces of text between this heading and the next one.
 pub fn under_heading(svg: Str, heading: Str) -> List<Written> {
   pieces = written_on(svg)
-  at = pieces.find_where(piece => piece.font_size == heading_size and piece.words == heading)
+  at = pieces.find_where(piece => piece.lettering == :heading and piece.words == heading)
     else panic("there's no heading {heading}")
 
   rest = pieces[at + 1..]
-  copy rest[..rest.find_where(piece => piece.font_size == heading_size) else rest.size]
+  copy rest[..rest.find_where(piece => piece.lettering == :heading) else rest.size]
 }

@@ -18,8 +18,8 @@ data Row {
 // Reads a row as a person would: tiles that touch join into a word, and each has a label under it.
 fn read_pieces(svg: Str, row: [Written]) -> Row {
   boxes = painted_on(svg)
-  tiles = row.filter(piece => piece.font_size == 15).sorted_by(piece => piece.x)
-  labels = row.filter(piece => piece.font_size == 10).sorted_by(piece => piece.x)
+  tiles = row.filter(piece => piece.lettering == :invented).sorted_by(piece => piece.x)
+  labels = row.filter(piece => piece.lettering == :label).sorted_by(piece => piece.x)
   var words = List<Text>(), colors = List<Text>(), last_end = 0
   for tile in tiles {
     label = labels.first_where(each => each.x == tile.x) else panic("a tile has no label")
@@ -62,13 +62,13 @@ fn read_withheld(svg: Str) -> List<(Row, Text)> {
   var found = List<(Row, Text)>(), row = List<Written>(), last_reason_y = 0
   for piece in under_heading(svg, "Withheld from the sheet").sorted_by(piece => piece.y) {
     // Nothing runs into the reason that's above it.
-    expect piece.y - piece.font_size > last_reason_y + 3
-    if piece.font_size != 12 or piece.x == english_left {
+    expect piece.y - piece.lettering.size > last_reason_y + 3
+    if piece.lettering != :note or piece.x == english_left {
       row.push(piece)
       continue
     }
 
-    expect row.all(above => piece.y - piece.font_size >= above.y + 2)
+    expect row.all(above => piece.y - piece.lettering.size >= above.y + 2)
     found.push((read_pieces(svg, row), piece.words))
     row.clear()
     last_reason_y = piece.y
@@ -81,7 +81,7 @@ fn read_withheld(svg: Str) -> List<(Row, Text)> {
 // Returns the lines of the dictionary, as a headword and the meaning that's printed beside it.
 fn read_dictionary(svg: Str) -> List<(Text, Text)> {
   pieces = under_heading(svg, "How it works")
-  pieces.filter(piece => piece.font_size == 15).map(headword => {
+  pieces.filter(piece => piece.lettering == :invented).map(headword => {
     beside = pieces.filter(piece => piece.y == headword.y and piece.x > headword.x)
     meaning = beside.min_by(piece => piece.x) else panic("a headword has no meaning")
     (headword.words, meaning.words)
@@ -138,7 +138,7 @@ fn expect_true_key(made: Puzzle) {
     (if part is :ending(_) { "-{letters}" } else { letters }, names_of(truth.rules.case, part).1)
   })
 
-  rules = under_heading(svg, "How it works").filter(piece => piece.font_size == 14)
+  rules = under_heading(svg, "How it works").filter(piece => piece.lettering == :body)
   reader = Student {
     rules: rules.map(piece => copy piece.words.trim_suffix(" *")),
     stems: Map.of(dictionary, ((headword, meaning)) => (meaning, headword)),
@@ -214,7 +214,8 @@ test "the longest sentence is labeled in order, and stops short of its English" 
   row = read_row(key.svg(), "A")
   expect row.labels.join(" ") == "sailor PL hungry PL ACC child PL ACC follow FUT"
   expect row.english == "The sailors will follow the hungry children."
-  expect written_on(key.svg()).all(piece => piece.font_size != 15 or piece.x + 20 < english_left)
+  expect written_on(key.svg())
+    .all(piece => piece.lettering != :invented or piece.x + 20 < english_left)
 }
 
 test "so does a hard language's, which has one more ending" {
@@ -261,8 +262,8 @@ test "the key to a shorter puzzle can be told from the key to the full one" {
 
 test "a withheld test is split into labeled parts" {
   pieces = under_heading(draw(make_puzzle(12, 6)), "Withheld from the sheet")
-  tiles = pieces.filter(piece => piece.font_size == 15).map(piece => piece.words)
-  labels = pieces.filter(piece => piece.font_size == 10).map(piece => piece.words)
+  tiles = pieces.filter(piece => piece.lettering == :invented).map(piece => piece.words)
+  labels = pieces.filter(piece => piece.lettering == :label).map(piece => piece.words)
   expect tiles.join(" ").contains("redes ra gonem bo ra fegi po tike")
   expect labels.join(" ").contains("tiny PL tiger NOM PL scare PST cat")
 }
