@@ -98,23 +98,16 @@ test "a test that's only withheld for a beginner's sake isn't called unsettled" 
   })
 }
 
-test "nothing is saved if every test would be withheld" with scenarios {
+test "a limit that leaves no test saves nothing, and the advice names the seed and a limit"
+    with scenarios {
   with_tool(() => {
-    expect run_command("1 --max-examples 2") == CommandResult {
+    (seed, limit, needed) = each((1, 2, 5), (12, 1, 3))
+    expect run_command("{seed} --max-examples {limit}") == CommandResult {
       exit_code: 1,
-      stderr: "decode: every test would be withheld; seed 1 needs --max-examples 5 or more\n",
+      stderr: "decode: every test would be withheld; seed {seed} needs --max-examples {needed} or more\n",
     }
 
-    expect read_file("puzzle-1-max2.svg") is none
-  })
-}
-
-test "the advice on a limit names the seed" with scenarios {
-  with_tool(() => {
-    expect run_command("12 --max-examples 1") == CommandResult {
-      exit_code: 1,
-      stderr: "decode: every test would be withheld; seed 12 needs --max-examples 3 or more\n",
-    }
+    expect read_file("puzzle-{seed}-max{limit}.svg") is none
   })
 }
 

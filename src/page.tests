@@ -42,16 +42,9 @@ fn expect_polite_pages(made: Puzzle) {
   expect rude_words_on(key.draw(made)) == []
 }
 
-test "seeds that once spelled a rude word or name have polite pages" {
-  expect_polite_pages(make_puzzle(each(7, 1007, 1750)))
-}
-
-test "no page has these slurs and insults" {
-  (seed, word) = each((u64(54084), "kafir"), (69821, "sambo"), (249, "yid"), (1040, "moron"))
-  made = make_puzzle(seed)
-  for svg in [sheet.draw(made), key.draw(made)] {
-    expect written_on(svg).filter(piece => piece.words.lower_ascii().contains(word)) == []
-  }
+// Without the rude list, each of these seeds would have a slur or another rude word on its pages.
+test "a seed whose first spelling is rude has polite pages" {
+  expect_polite_pages(make_puzzle(each(7, 249, 1007, 1040, 1750, 54084, 69821)))
 }
 
 test "a key whose rival could spell a rude word is polite" {
