@@ -27,7 +27,7 @@ test "any one word, number or tense counts as one change, in the subject or the 
   expect changes(base, Sentence { ..changed, tense: :future }) == 2
 }
 
-test "the count is the same both ways" (a: Sentence, b: Sentence) {
+test "two sentences are as many changes apart in either direction" (a: Sentence, b: Sentence) {
   expect changes(a, b) == changes(b, a)
 }
 

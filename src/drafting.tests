@@ -4,13 +4,13 @@ import ./samples { Limit, shortened_puzzle }
 import ./solver
 import ./soundness { expect_sound }
 
-test "a puzzle poses all six tests, and needs each of its examples" (seed: u64) {
+test "an ungraded puzzle poses all six tests, and needs each of its examples" (seed: u64) {
   made = make_puzzle(seed)
   expect made.tests().size == 6 and made.withheld().is_empty()
   expect_sound(made)
 }
 
-test "so does each of a seed's graded puzzles" (seed: u64) {
+test "a graded puzzle poses all six tests, and needs each of its examples" (seed: u64) {
   made = make_puzzle(seed, level: each(Level.all))
   expect made.tests().size == 6 and made.withheld().is_empty()
   expect_sound(made)
@@ -70,8 +70,8 @@ test "a limit that the puzzle already meets changes nothing" {
   expect make_puzzle(5, full.examples.size) == full
 }
 
-// test/speed.py checks that they no longer do.
-test "seeds whose wrong guesses once multiplied for seconds" {
+// test/speed.py checks that seed 579 is quick too.
+test "a seed that invites many wrong guesses at its words' parts still makes a sound puzzle" {
   expect_sound(make_puzzle(each(114, 579)))
 }
 

@@ -218,7 +218,7 @@ test "the longest sentence is labeled in order, and stops short of its English" 
     .all(piece => piece.lettering != :invented or piece.x + 20 < english_left)
 }
 
-test "so does a hard language's, which has one more ending" {
+test "the longest sentence with both agreements is labeled in order, and stops short of its English" {
   var truth = sample_grammar(Rules {
     ..samples.plain_rules,
     adjective_agreement: :number_and_case,
@@ -274,7 +274,7 @@ test "an easy key doesn't mention adjectives" {
   expect_true_key(made)
 }
 
-test "a graded key is true too, and stars just the rules that a rival would put differently" (
+test "a graded key is true, and stars just the rules that a rival would put differently" (
   seed: u64,
   level: Level,
   limit: Limit?,

@@ -78,7 +78,8 @@ test "a seed whose first spelling is rude saves polite pages" with scenarios {
   })
 }
 
-test "withheld tests are reported" with scenarios {
+test "a shortened puzzle's files have its limit, and a message counts its withheld tests"
+    with scenarios {
   with_tool(() => {
     (seed, limit, count) = each((1, 5, 5), (12, 6, 2))
     expect run_command("{seed} --max-examples {limit}") == CommandResult {
@@ -127,7 +128,7 @@ test "the advice on a limit is all that I need to make that puzzle" with scenari
   })
 }
 
-test "a wrong command line is refused" with scenarios {
+test "a seed or a limit that isn't a whole number in its range is refused" with scenarios {
   with_tool(() => {
     expect run_command(each("-1", "seven", "18446744073709551616", "1 --max-examples -1")).exit_code
       == 2
@@ -183,7 +184,7 @@ test "all three levels at once are the same as three runs" with scenarios {
   })
 }
 
-test "any other level is refused" with scenarios {
+test "a level that isn't easy, medium, hard or all is refused" with scenarios {
   with_tool(() => {
     result = run_command("12 --level {each("expert", "Easy", "e", "easy,hard", "")}")
     expect result.exit_code == 2 and result.stdout == "" and result.stderr.contains("level")

@@ -57,7 +57,7 @@ test "nothing on either page is rude" (seed: u64, limit: Limit, level: Level?) {
   expect_polite_pages(shortened_puzzle(seed, limit, level))
 }
 
-test "both pages quote my own question at the top, above what they said before" {
+test "both pages quote my own question at the top, above the rest of their heading" {
   plain = make_puzzle(12, each(none, some(6)))
   made = ask_in_english(plain, "the cat scares the sailors")
   for (before, after) in [

@@ -16,7 +16,7 @@ test "a test is withheld if two grammars that fit would order its endings differ
   expect puzzle.withheld()[0].doubt is :disputed(_)
 }
 
-test "seed 1's test E would be withheld from a graded sheet, since it takes a guess" {
+test "a test that takes a guess is posed if it's ungraded, and withheld if it's graded" {
   made = make_puzzle(1)
   graded = pose(1, made.language, made.examples, [questions_of(made)[4].answer], :medium)
   expect graded.withheld().map(each => summary.describe_doubt(made.language.grammar, each.doubt))

@@ -53,7 +53,7 @@ test "the first word that the language lacks is named, whatever else is wrong" {
   expect read_typed(typed) fails :unknown_word(named) and named == word
 }
 
-test "any other mistake is told apart" {
+test "two adjectives, a noun twice, and a missing or extra object each get their own reason" {
   expect read_typed("The big shy cat swims.") fails :two_adjectives
   expect read_typed("The goose sees the geese.") fails :noun_twice
   expect read_typed("The cat will see.") fails :missing_object(:see)

@@ -50,7 +50,7 @@ test "a withheld test isn't on the sheet, and nor is a heading with no tests" {
 
 // A club may keep only a seed, so a change to what a seed makes should be made on purpose. If this
 // changes, so does the start of README.md.
-test "seed 12 makes the sheet that it always has" {
+test "seed 12 makes the sheet that README.md shows" {
   expect written_on(draw(make_puzzle(12))).map(piece => piece.words).join(" | ")
     == [
       "Decode Nibare | Seed 12",
@@ -110,7 +110,7 @@ test "an easy sheet names the first minimal pair for each ending that a posed te
   })
 }
 
-test "the other levels keep the general advice" {
+test "a medium or hard sheet has general advice, and no hints" {
   advice = advice_on(draw(make_puzzle(12, level: each(Level.medium, :hard))))
   expect advice.map(line => copy line[..6]) == ["Stuck?", "An end"]
 }

@@ -1,6 +1,7 @@
 #!/bin/sh
-# A club may keep only a seed, so its sheet mustn't change by a byte. The checksum was taken before
-# the rude list last grew, and the languages that could spell a new piece are left out.
+# A club may keep only a seed, so its pages mustn't change by a byte. Each checksum covers full
+# puzzles and ones that are limited to seven examples. The languages that are skipped are spelled
+# afresh to avoid a rude piece, and aren't in the checksums.
 set -eu
 
 for seed in $(seq 0 59) 184 747 1468; do
@@ -11,9 +12,8 @@ for seed in $(seq 0 59) 184 747 1468; do
   cat "puzzle-$seed-key.svg" "puzzle-$seed-max7-key.svg" >> keys
 done
 
+# The ungraded sheets and keys of 59 seeds.
 test "$(cksum < sheets)" = "1176571393 2668362"
-
-# This one was taken before there were levels.
 test "$(cksum < keys)" = "69178676 7192357"
 
 for seed in $(seq 0 11); do
@@ -27,5 +27,5 @@ for seed in $(seq 0 11); do
   done
 done
 
-# And this one before there was --ask.
+# The easy, medium and hard pages of twelve seeds.
 test "$(cksum < graded)" = "3362357018 5625434"
