@@ -8,6 +8,24 @@ import ./solver
 
 fn with_tool(scene: fn()) { scenarios.run(main, autostart: false, scene) }
 
+// Returns what's now in the files that this run said it saved.
+fn pages_of(result: CommandResult) -> List<Text> {
+  result.stdout.lines().map(name => {
+    read_file(name.trim_prefix("./")) else panic("{name} wasn't saved")
+  })
+}
+
+// Returns the sheet and the key that a run with these arguments saves.
+fn saved_pages(arguments: Str) -> List<Text> { pages_of(run_command(arguments)) }
+
+fn printed_seed(svg: Str) -> Text {
+  seeds = drawings.written_on(svg).filter_map(piece => copy piece.words.strip_prefix("Seed "))
+  [seed] = seeds else panic("a page has one seed")
+  seed
+}
+
+// Seeds, and the files that are saved.
+
 test "a seed's pages are saved, and their names printed" with scenarios {
   with_tool(() => {
     expect run_command("7 -o club/week1")
@@ -25,22 +43,6 @@ test "without a seed, each run makes a new puzzle" with scenarios {
   })
 }
 
-// Returns what's now in the files that this run said it saved.
-fn pages_of(result: CommandResult) -> List<Text> {
-  result.stdout.lines().map(name => {
-    read_file(name.trim_prefix("./")) else panic("{name} wasn't saved")
-  })
-}
-
-// Returns the sheet and the key that a run with these arguments saves.
-fn saved_pages(arguments: Str) -> List<Text> { pages_of(run_command(arguments)) }
-
-fn printed_seed(svg: Str) -> Text {
-  seeds = drawings.written_on(svg).filter_map(piece => copy piece.words.strip_prefix("Seed "))
-  [seed] = seeds else panic("a page has one seed")
-  seed
-}
-
 test "the seed that's printed on each page makes the same pages again" with scenarios {
   with_tool(() => {
     given = each("", "0", "18446744073709551615")
@@ -49,16 +51,6 @@ test "the seed that's printed on each page makes the same pages again" with scen
     seed = printed_seed(pages[0])
     expect printed_seed(pages[1]) == seed and (given == "" or given == seed)
     expect saved_pages("{seed} -o again") == pages
-  })
-}
-
-test "a shorter puzzle is made again by its seed and its number of examples" with scenarios {
-  with_tool(() => {
-    pages = saved_pages("0 --max-examples 6 -o first")
-    count = drawings.under_heading(pages[0], "Examples").size / 3
-    expect count < 6 and pages[1].contains("Withheld from the sheet")
-    expect pages.all(svg => drawings.top_of(svg).has("Shortened to {count} examples"))
-    expect saved_pages("{printed_seed(pages[0])} --max-examples {count} -o again") == pages
   })
 }
 
@@ -78,61 +70,22 @@ test "a seed whose first spelling is rude saves polite pages" with scenarios {
   })
 }
 
-test "a shortened puzzle's files have its limit, and a message counts its withheld tests"
-    with scenarios {
-  with_tool(() => {
-    (seed, limit, count) = each((1, 5, 5), (12, 6, 2))
-    expect run_command("{seed} --max-examples {limit}") == CommandResult {
-      stdout: "./puzzle-{seed}-max{limit}.svg\n./puzzle-{seed}-max{limit}-key.svg\n",
-      stderr: "decode: withheld {count} of the tests; the key says why\n",
-    }
-  })
-}
-
-test "a test that's only withheld for a beginner's sake isn't called unsettled" with scenarios {
-  made = make_puzzle(6, 6)
-  rivals = solver.fitting_grammars(made.examples)
-  expect made.withheld().any(each => solver.first_dissent(rivals, each.test) is none)
-  with_tool(() => {
-    expect run_command("6 --max-examples 6").stderr
-      == "decode: withheld {made.withheld().size} of the tests; the key says why\n"
-  })
-}
-
-test "a limit that leaves no test saves nothing, and the advice names the seed and a limit"
-    with scenarios {
-  with_tool(() => {
-    (seed, limit, needed) = each((1, 2, 5), (12, 1, 3))
-    expect run_command("{seed} --max-examples {limit}") == CommandResult {
-      exit_code: 1,
-      stderr: "decode: every test would be withheld; seed {seed} needs --max-examples {needed} or more\n",
-    }
-
-    expect read_file("puzzle-{seed}-max{limit}.svg") is none
-  })
-}
-
-test "the advice on a limit is all that I need to make that puzzle" with scenarios {
+// Every question that could be asked is tried, so that those which differ by a letter are compared.
+test "no two puzzles share a file name" (first_seed: u64, second_seed: u64, limits: [Size; 2]) {
   set_time_limit(120s)
-  with_tool(() => {
-    given = each("", "18446744073709551615")
-    level = each("", "--level easy", "--level medium", "--level hard", "--level all")
-    advice = run_command("{given} {level} --max-examples 0")
-    numbers = advice.stderr.words().filter_map(word => word.to_u64())
-    expect advice.exit_code == 1 and numbers.size == 2
-
-    (seed, limit) = (numbers[0], numbers[1])
-    expect given == "" or given == "{seed}"
-    expect run_command("{seed} {level} --max-examples 0") == advice
-    expect run_command("{seed} {level} --max-examples {limit}").exit_code == 0
-  })
-}
-
-test "a seed or a limit that isn't a whole number in its range is refused" with scenarios {
-  with_tool(() => {
-    expect run_command(each("-1", "seven", "18446744073709551616", "1 --max-examples -1")).exit_code
-      == 2
-  })
+  var taken = Set<Text>()
+  for seed in Set.of([first_seed, second_seed]) {
+    for level in levels_for(none) + levels_for(:all) {
+      sentences = language.invent(seed, level).language.vocabulary.natural_sentences()
+      for max_examples in Set.of<Size?>([none, limits[0], limits[1]]) {
+        for ask in [none] + sentences.map(each => some(each.english())) {
+          name = Request { seed, level, max_examples, ask }.file_name()
+          expect not taken.has(name) and not taken.has("{name}-key")
+          taken.extend([name, "{name}-key"])
+        }
+      }
+    }
+  }
 }
 
 test "a folder that can't be made is reported" with scenarios {
@@ -144,6 +97,8 @@ test "a folder that can't be made is reported" with scenarios {
     expect read_file("taken") == contents and count_files_containing("<svg") == 0
   })
 }
+
+// Levels.
 
 test "a level's pages are named and headed with it" with scenarios {
   with_tool(() => {
@@ -184,10 +139,16 @@ test "all three levels at once are the same as three runs" with scenarios {
   })
 }
 
-test "a level that isn't easy, medium, hard or all is refused" with scenarios {
+// Limits on the examples.
+
+test "a shortened puzzle's files have its limit, and a message counts its withheld tests"
+    with scenarios {
   with_tool(() => {
-    result = run_command("12 --level {each("expert", "Easy", "e", "easy,hard", "")}")
-    expect result.exit_code == 2 and result.stdout == "" and result.stderr.contains("level")
+    (seed, limit, count) = each((1, 5, 5), (12, 6, 2))
+    expect run_command("{seed} --max-examples {limit}") == CommandResult {
+      stdout: "./puzzle-{seed}-max{limit}.svg\n./puzzle-{seed}-max{limit}-key.svg\n",
+      stderr: "decode: withheld {count} of the tests; the key says why\n",
+    }
   })
 }
 
@@ -198,6 +159,39 @@ test "a message about withheld tests names its level" with scenarios {
       "decode: medium: withheld 4 of the tests; the key says why",
       "decode: hard: withheld 4 of the tests; the key says why",
     ]
+  })
+}
+
+test "a test that's only withheld for a beginner's sake isn't called unsettled" with scenarios {
+  made = make_puzzle(6, 6)
+  rivals = solver.fitting_grammars(made.examples)
+  expect made.withheld().any(each => solver.first_dissent(rivals, each.test) is none)
+  with_tool(() => {
+    expect run_command("6 --max-examples 6").stderr
+      == "decode: withheld {made.withheld().size} of the tests; the key says why\n"
+  })
+}
+
+test "a shorter puzzle is made again by its seed and its number of examples" with scenarios {
+  with_tool(() => {
+    pages = saved_pages("0 --max-examples 6 -o first")
+    count = drawings.under_heading(pages[0], "Examples").size / 3
+    expect count < 6 and pages[1].contains("Withheld from the sheet")
+    expect pages.all(svg => drawings.top_of(svg).has("Shortened to {count} examples"))
+    expect saved_pages("{printed_seed(pages[0])} --max-examples {count} -o again") == pages
+  })
+}
+
+test "a limit that leaves no test saves nothing, and the advice names the seed and a limit"
+    with scenarios {
+  with_tool(() => {
+    (seed, limit, needed) = each((1, 2, 5), (12, 1, 3))
+    expect run_command("{seed} --max-examples {limit}") == CommandResult {
+      exit_code: 1,
+      stderr: "decode: every test would be withheld; seed {seed} needs --max-examples {needed} or more\n",
+    }
+
+    expect read_file("puzzle-{seed}-max{limit}.svg") is none
   })
 }
 
@@ -215,6 +209,24 @@ test "nothing is saved if any level has no test, and the suggestion suits all th
     expect Level.all.all(level => read_file("puzzle-12-{level.name}-max{limit}.svg") is none)
   })
 }
+
+test "the advice on a limit is all that I need to make that puzzle" with scenarios {
+  set_time_limit(120s)
+  with_tool(() => {
+    given = each("", "18446744073709551615")
+    level = each("", "--level easy", "--level medium", "--level hard", "--level all")
+    advice = run_command("{given} {level} --max-examples 0")
+    numbers = advice.stderr.words().filter_map(word => word.to_u64())
+    expect advice.exit_code == 1 and numbers.size == 2
+
+    (seed, limit) = (numbers[0], numbers[1])
+    expect given == "" or given == "{seed}"
+    expect run_command("{seed} {level} --max-examples 0") == advice
+    expect run_command("{seed} {level} --max-examples {limit}").exit_code == 0
+  })
+}
+
+// A question of my own.
 
 test "my own question is on both pages, whose names have its words" with scenarios {
   set_time_limit(120s)
@@ -258,68 +270,22 @@ test "my own question is on both pages, whose names have its words" with scenari
   })
 }
 
-test "a sentence that can't be asked saves nothing, and the message says why" with scenarios {
+test "however a question is typed, asking it again replaces its own pages" with scenarios {
   with_tool(() => {
-    (typed, why) = each(
-      ("The cat tickles the dog.", `the language has no word for "dog"`),
-      (
-        "The sailors scares the cat.",
-        `the sentence must be a subject, a verb that agrees with it and any object, with "the" before each noun or its adjective`,
-      ),
-      ("The tiny cat scares the clever frog.", "the sentence has more than one adjective"),
-      ("The cat scares the cats.", "the sentence has the same noun twice"),
-      ("The cat scares.", `"scare" needs an object`),
-      ("The cat sleeps the frog.", `"sleep" takes no object`),
-      ("The frog sleeps.", "example 1 would give the answer away"),
-      ("The cats sneeze.", "question A would give the answer away"),
-      ("the cats sneeze", "question A would give the answer away"),
-    )
+    typed = each("The cats sleep.", "  the CATS   sleep", "THE\tcats\u{a0}sleep . ")
+    name = "puzzle-12-ask-the-cats-sleep"
+    pages = saved_pages("12 --ask 'The cats sleep'")
+    for end in [".svg", "-key.svg"] { write_file("{name}{end}", "<svg/>") }
 
-    expect run_command("12 --ask '{typed}'")
-      == CommandResult { exit_code: 2, stderr: "decode: --ask: {why}\n" }
-    expect count_files_containing("<svg") == 0
+    again = run_command("12 --ask '{typed}'")
+    expect again == CommandResult { stdout: "./{name}.svg\n./{name}-key.svg\n" }
+    expect pages_of(again) == pages and count_files_containing("<svg") == 2
   })
 }
 
-test "a mistake in my sentence is reported before a limit that's too low" with scenarios {
-  with_tool(() => {
-    expect run_command("12 --max-examples 0 --ask 'The cat scares.'")
-      == CommandResult { exit_code: 2, stderr: "decode: --ask: \"scare\" needs an object\n" }
-    expect count_files_containing("<svg") == 0
-  })
-}
-
-test "a question that's already on the sheet is named by its letter there" with scenarios {
-  with_tool(() => {
-    (arguments, letter) = each(
-      ("12 --ask 'The tigers will sleep.'", "D"),
-      ("12 --max-examples 6 --ask 'the tigers will sleep'", "C"),
-    )
-
-    expect run_command(arguments) == CommandResult {
-      exit_code: 2,
-      stderr: "decode: --ask: question {letter} already asks this\n",
-    }
-
-    expect count_files_containing("<svg") == 0
-  })
-}
-
-test "--ask needs a seed, one level and a sentence, whatever the limit" with scenarios {
-  with_tool(() => {
-    result = run_command(
-      each(
-        "--ask 'The cat scares the sailors.'",
-        "12 --level all --ask 'The ghosts will find the tiger.'",
-        "12 --level easy --ask 'The tiny ghost jumps.'",
-        "12 --ask ''",
-        "12 --ask",
-        "12 --max-examples 0 --ask 'The dog sleeps.'",
-      )
-    )
-
-    expect result.exit_code == 2 and result.stdout == "" and result.stderr.contains("--ask")
-  })
+test "two questions can be asked at once, in one folder" with scenarios {
+  set_time_limit(120s)
+  with_tool(() => check_concurrent("12 --ask 'The cat sleeps'", "12 --ask 'The cats sleep'"))
 }
 
 test "I'm told if my own question is withheld, and the key says why" with scenarios {
@@ -377,40 +343,20 @@ test "a withheld question of mine leaves my earlier sheet alone" with scenarios 
   })
 }
 
-test "however a question is typed, asking it again replaces its own pages" with scenarios {
-  with_tool(() => {
-    typed = each("The cats sleep.", "  the CATS   sleep", "THE\tcats\u{a0}sleep . ")
-    name = "puzzle-12-ask-the-cats-sleep"
-    pages = saved_pages("12 --ask 'The cats sleep'")
-    for end in [".svg", "-key.svg"] { write_file("{name}{end}", "<svg/>") }
+// Wrong command lines.
 
-    again = run_command("12 --ask '{typed}'")
-    expect again == CommandResult { stdout: "./{name}.svg\n./{name}-key.svg\n" }
-    expect pages_of(again) == pages and count_files_containing("<svg") == 2
+test "a seed or a limit that isn't a whole number in its range is refused" with scenarios {
+  with_tool(() => {
+    expect run_command(each("-1", "seven", "18446744073709551616", "1 --max-examples -1")).exit_code
+      == 2
   })
 }
 
-test "two questions can be asked at once, in one folder" with scenarios {
-  set_time_limit(120s)
-  with_tool(() => check_concurrent("12 --ask 'The cat sleeps'", "12 --ask 'The cats sleep'"))
-}
-
-// Every question that could be asked is tried, so that those which differ by a letter are compared.
-test "no two puzzles share a file name" (first_seed: u64, second_seed: u64, limits: [Size; 2]) {
-  set_time_limit(120s)
-  var taken = Set<Text>()
-  for seed in Set.of([first_seed, second_seed]) {
-    for level in levels_for(none) + levels_for(:all) {
-      sentences = language.invent(seed, level).language.vocabulary.natural_sentences()
-      for max_examples in Set.of<Size?>([none, limits[0], limits[1]]) {
-        for ask in [none] + sentences.map(each => some(each.english())) {
-          name = Request { seed, level, max_examples, ask }.file_name()
-          expect not taken.has(name) and not taken.has("{name}-key")
-          taken.extend([name, "{name}-key"])
-        }
-      }
-    }
-  }
+test "a level that isn't easy, medium, hard or all is refused" with scenarios {
+  with_tool(() => {
+    result = run_command("12 --level {each("expert", "Easy", "e", "easy,hard", "")}")
+    expect result.exit_code == 2 and result.stdout == "" and result.stderr.contains("level")
+  })
 }
 
 test "an option that's given twice is named, and nothing is saved" with scenarios {
@@ -431,6 +377,70 @@ test "an option that's given twice is named, and nothing is saved" with scenario
 
     expect run_command("12 {twice}")
       == CommandResult { exit_code: 2, stderr: "decode: {option} was given twice (see --help)\n" }
+    expect count_files_containing("<svg") == 0
+  })
+}
+
+test "--ask needs a seed, one level and a sentence, whatever the limit" with scenarios {
+  with_tool(() => {
+    result = run_command(
+      each(
+        "--ask 'The cat scares the sailors.'",
+        "12 --level all --ask 'The ghosts will find the tiger.'",
+        "12 --level easy --ask 'The tiny ghost jumps.'",
+        "12 --ask ''",
+        "12 --ask",
+        "12 --max-examples 0 --ask 'The dog sleeps.'",
+      )
+    )
+
+    expect result.exit_code == 2 and result.stdout == "" and result.stderr.contains("--ask")
+  })
+}
+
+test "a sentence that can't be asked saves nothing, and the message says why" with scenarios {
+  with_tool(() => {
+    (typed, why) = each(
+      ("The cat tickles the dog.", `the language has no word for "dog"`),
+      (
+        "The sailors scares the cat.",
+        `the sentence must be a subject, a verb that agrees with it and any object, with "the" before each noun or its adjective`,
+      ),
+      ("The tiny cat scares the clever frog.", "the sentence has more than one adjective"),
+      ("The cat scares the cats.", "the sentence has the same noun twice"),
+      ("The cat scares.", `"scare" needs an object`),
+      ("The cat sleeps the frog.", `"sleep" takes no object`),
+      ("The frog sleeps.", "example 1 would give the answer away"),
+      ("The cats sneeze.", "question A would give the answer away"),
+      ("the cats sneeze", "question A would give the answer away"),
+    )
+
+    expect run_command("12 --ask '{typed}'")
+      == CommandResult { exit_code: 2, stderr: "decode: --ask: {why}\n" }
+    expect count_files_containing("<svg") == 0
+  })
+}
+
+test "a mistake in my sentence is reported before a limit that's too low" with scenarios {
+  with_tool(() => {
+    expect run_command("12 --max-examples 0 --ask 'The cat scares.'")
+      == CommandResult { exit_code: 2, stderr: "decode: --ask: \"scare\" needs an object\n" }
+    expect count_files_containing("<svg") == 0
+  })
+}
+
+test "a question that's already on the sheet is named by its letter there" with scenarios {
+  with_tool(() => {
+    (arguments, letter) = each(
+      ("12 --ask 'The tigers will sleep.'", "D"),
+      ("12 --max-examples 6 --ask 'the tigers will sleep'", "C"),
+    )
+
+    expect run_command(arguments) == CommandResult {
+      exit_code: 2,
+      stderr: "decode: --ask: question {letter} already asks this\n",
+    }
+
     expect count_files_containing("<svg") == 0
   })
 }
