@@ -175,15 +175,12 @@ fn expect_true_key(made: Puzzle) {
   expect written_on(svg).all(piece => piece.y < drawings.view_of(svg).1 - 40)
 }
 
+// The answers, the rules and the dictionary.
+
 test "the key's labeled parts, its rules and its dictionary all give the sheet's sentences" (
   seed: u64,
 ) {
   expect_true_key(make_puzzle(seed))
-}
-
-test "a shorter puzzle's key splits every sentence, withheld or not" (seed: u64, limit: Limit) {
-  set_time_limit(120s)
-  expect_true_key(shortened_puzzle(seed, limit))
 }
 
 test "the key names the case ending rightly in each kind of language" {
@@ -192,6 +189,105 @@ test "the key names the case ending rightly in each kind of language" {
   expect made.language.grammar.rules.case == case
   expect_true_key(made)
 }
+
+test "a graded key is true, and stars just the rules that a rival would put differently" (
+  seed: u64,
+  level: Level,
+  limit: Limit?,
+) {
+  set_time_limit(120s)
+  expect_true_key(shortened_puzzle(seed, limit, level))
+}
+
+test "an easy key doesn't mention adjectives" {
+  made = make_puzzle(12, each(none, some(6)), :easy)
+  expect not draw(made).lower_ascii().contains("adjective")
+  expect_true_key(made)
+}
+
+test "the key answers my own question in labeled parts" {
+  (level, limit, letter, english, words) = each<(Level?, Size?, Text, Text, Text)>(
+    (none, none, "G", "The sailors will scare the tiny cat.", "disbora fegili redes tike"),
+    (:easy, none, "G", "The ghosts will find the tiger.", "yagego tikuho kegasu"),
+    (:hard, none, "G", "The children will tickle the clever frog.", "pesugel nobol wuz geyukiw"),
+    (none, 6, "E", "The cat scares the sailors.", "tikebo fegi disra"),
+  )
+
+  made = ask_in_english(make_puzzle(12, limit, level), english)
+  row = read_row(draw(made), letter)
+  expect row.english == english and row.words.join(" ") == words
+  expect_true_key(made)
+}
+
+test "a key is true with any question of my own, posed or withheld" (
+  seed: u64,
+  limit: Limit?,
+  level: Level?,
+  choice: u16,
+) {
+  set_time_limit(120s)
+  expect_true_key(with_sample_question(shortened_puzzle(seed, limit, level), choice))
+}
+
+// Withheld tests.
+
+test "a shorter puzzle's key splits every sentence, withheld or not" (seed: u64, limit: Limit) {
+  set_time_limit(120s)
+  expect_true_key(shortened_puzzle(seed, limit))
+}
+
+test "a withheld test is split into labeled parts" {
+  pieces = under_heading(draw(make_puzzle(12, 6)), "Withheld from the sheet")
+  tiles = pieces.filter(piece => piece.lettering == :invented).map(piece => piece.words)
+  labels = pieces.filter(piece => piece.lettering == :label).map(piece => piece.words)
+  expect tiles.join(" ").contains("redes ra gonem bo ra fegi po tike")
+  expect labels.join(" ").contains("tiny PL tiger NOM PL scare PST cat")
+}
+
+test "the key says why each withheld test was withheld" {
+  made = make_puzzle(1, 5)
+  expect made.withheld().size == 5
+  expect_true_key(made)
+}
+
+// Few seeds have these reasons, so generated ones seldom reach them.
+test "a graded key says which clue a withheld test lacks" {
+  set_time_limit(120s)
+  (seed, level, reason) = each(
+    (u64(39), Level.easy, "No minimal pair shows -le."),
+    (225, :medium, "No example has an adjective on a noun with -yu."),
+  )
+
+  made = make_puzzle(seed, 6, level)
+  expect read_withheld(draw(made)).any(((_, given)) => given == reason)
+  expect_true_key(made)
+}
+
+test "the key says why my own question is withheld, even from a full puzzle" {
+  set_time_limit(120s)
+  (seed, limit, level, english, reason) = each<(u64, Size?, Level, Text, Text)>(
+    (
+      2,
+      none,
+      :medium,
+      "The poet carried the happy sailors.",
+      "Another grammar that fits the examples says “dasiya vosvotu hembetu pupasela”.",
+    ),
+    (56, 5, :easy, "The dogs greet the frog.", "No minimal pair shows -ar."),
+  )
+
+  made = ask_in_english(make_puzzle(seed, limit, level), english)
+  expect read_withheld(draw(made)).any(((row, given)) => row.english == english and given == reason)
+  expect_true_key(made)
+}
+
+test "the key to a shorter puzzle can be told from the key to the full one" {
+  (full, shorter) = (draw(make_puzzle(12)), draw(make_puzzle(12, 6)))
+  expect read_row(full, "C") != read_row(shorter, "C")
+  expect drawings.top_of(full) != drawings.top_of(shorter)
+}
+
+// Fitting on the page.
 
 test "the longest sentence is labeled in order, and stops short of its English" {
   var truth = sample_grammar(Rules { ..samples.plain_rules, adjective_agreement: :number_and_case })
@@ -241,99 +337,9 @@ test "the longest sentence with both agreements is labeled in order, and stops s
   expect read_row(key.svg(), "A").labels.join(" ") == "cat PL big PL ACC dog PL ACC see FUT AGR"
 }
 
-test "the key says why each withheld test was withheld" {
-  made = make_puzzle(1, 5)
-  expect made.withheld().size == 5
-  expect_true_key(made)
-}
-
 test "a key with eleven examples is still one A4 page" {
   made = make_puzzle(4372)
   expect made.examples.size == 11
   expect drawings.height_of(draw(made)) == 1123
-  expect_true_key(made)
-}
-
-test "the key to a shorter puzzle can be told from the key to the full one" {
-  (full, shorter) = (draw(make_puzzle(12)), draw(make_puzzle(12, 6)))
-  expect read_row(full, "C") != read_row(shorter, "C")
-  expect drawings.top_of(full) != drawings.top_of(shorter)
-}
-
-test "a withheld test is split into labeled parts" {
-  pieces = under_heading(draw(make_puzzle(12, 6)), "Withheld from the sheet")
-  tiles = pieces.filter(piece => piece.lettering == :invented).map(piece => piece.words)
-  labels = pieces.filter(piece => piece.lettering == :label).map(piece => piece.words)
-  expect tiles.join(" ").contains("redes ra gonem bo ra fegi po tike")
-  expect labels.join(" ").contains("tiny PL tiger NOM PL scare PST cat")
-}
-
-test "an easy key doesn't mention adjectives" {
-  made = make_puzzle(12, each(none, some(6)), :easy)
-  expect not draw(made).lower_ascii().contains("adjective")
-  expect_true_key(made)
-}
-
-test "a graded key is true, and stars just the rules that a rival would put differently" (
-  seed: u64,
-  level: Level,
-  limit: Limit?,
-) {
-  set_time_limit(120s)
-  expect_true_key(shortened_puzzle(seed, limit, level))
-}
-
-// Few seeds have these reasons, so generated ones seldom reach them.
-test "a graded key says which clue a withheld test lacks" {
-  set_time_limit(120s)
-  (seed, level, reason) = each(
-    (u64(39), Level.easy, "No minimal pair shows -le."),
-    (225, :medium, "No example has an adjective on a noun with -yu."),
-  )
-
-  made = make_puzzle(seed, 6, level)
-  expect read_withheld(draw(made)).any(((_, given)) => given == reason)
-  expect_true_key(made)
-}
-
-test "the key answers my own question in labeled parts" {
-  (level, limit, letter, english, words) = each<(Level?, Size?, Text, Text, Text)>(
-    (none, none, "G", "The sailors will scare the tiny cat.", "disbora fegili redes tike"),
-    (:easy, none, "G", "The ghosts will find the tiger.", "yagego tikuho kegasu"),
-    (:hard, none, "G", "The children will tickle the clever frog.", "pesugel nobol wuz geyukiw"),
-    (none, 6, "E", "The cat scares the sailors.", "tikebo fegi disra"),
-  )
-
-  made = ask_in_english(make_puzzle(12, limit, level), english)
-  row = read_row(draw(made), letter)
-  expect row.english == english and row.words.join(" ") == words
-  expect_true_key(made)
-}
-
-test "a key is true with any question of my own, posed or withheld" (
-  seed: u64,
-  limit: Limit?,
-  level: Level?,
-  choice: u16,
-) {
-  set_time_limit(120s)
-  expect_true_key(with_sample_question(shortened_puzzle(seed, limit, level), choice))
-}
-
-test "the key says why my own question is withheld, even from a full puzzle" {
-  set_time_limit(120s)
-  (seed, limit, level, english, reason) = each<(u64, Size?, Level, Text, Text)>(
-    (
-      2,
-      none,
-      :medium,
-      "The poet carried the happy sailors.",
-      "Another grammar that fits the examples says “dasiya vosvotu hembetu pupasela”.",
-    ),
-    (56, 5, :easy, "The dogs greet the frog.", "No minimal pair shows -ar."),
-  )
-
-  made = ask_in_english(make_puzzle(seed, limit, level), english)
-  expect read_withheld(draw(made)).any(((row, given)) => row.english == english and given == reason)
   expect_true_key(made)
 }

@@ -9,6 +9,15 @@ fn words_under(svg: Str, heading: Str) -> List<Text> {
   under_heading(svg, heading).map(piece => piece.words)
 }
 
+// Returns the small print under the tests.
+fn advice_on(svg: Str) -> List<Text> {
+  written_on(svg).map(piece => piece.words).filter(words => {
+    ["Compare", "Stuck?", "An ending"].any(start => words.starts_with(start))
+  })
+}
+
+// The examples and the questions.
+
 test "the sheet shows both sides of each example, and one side of each test" (
   seed: u64,
   level: Level?,
@@ -34,17 +43,6 @@ test "the sheet shows both sides of each example, and one side of each test" (
     english = made.tests()[at].sentence.english()
     expect after_marker(svg, letter)[0] == if at % 2 == 0 { foreign } else { english }
     expect not pieces.has(if at % 2 == 0 { english } else { foreign })
-  }
-}
-
-test "a withheld test isn't on the sheet, and nor is a heading with no tests" {
-  made = make_puzzle(1, 5)
-  pieces = written_on(draw(made)).map(piece => piece.words)
-  expect made.tests().size == 1
-  expect pieces.filter(piece => piece.starts_with("Translate")) == ["Translate into English"]
-  for each in made.withheld() {
-    expect not pieces.has(each.test.words.join(" "))
-      and not pieces.has(each.test.sentence.english())
   }
 }
 
@@ -79,12 +77,18 @@ test "seed 12 makes the sheet that README.md shows" {
     ].join(" | ")
 }
 
-// Returns the small print under the tests.
-fn advice_on(svg: Str) -> List<Text> {
-  written_on(svg).map(piece => piece.words).filter(words => {
-    ["Compare", "Stuck?", "An ending"].any(start => words.starts_with(start))
-  })
+test "a withheld test isn't on the sheet, and nor is a heading with no tests" {
+  made = make_puzzle(1, 5)
+  pieces = written_on(draw(made)).map(piece => piece.words)
+  expect made.tests().size == 1
+  expect pieces.filter(piece => piece.starts_with("Translate")) == ["Translate into English"]
+  for each in made.withheld() {
+    expect not pieces.has(each.test.words.join(" "))
+      and not pieces.has(each.test.sentence.english())
+  }
 }
+
+// Hints and advice.
 
 test "an easy sheet names the first minimal pair for each ending that a posed test uses" (
   seed: u64,
@@ -110,10 +114,19 @@ test "an easy sheet names the first minimal pair for each ending that a posed te
   })
 }
 
+test "an easy sheet gains a hint for an ending that only my own question uses" {
+  plain = make_puzzle(0, 6, :easy)
+  expect advice_on(draw(plain)) == ["Compare 1 and 2 to see the plural."]
+  expect advice_on(draw(ask_in_english(plain, "The king chases the ghosts.")))
+    == ["Compare 5 and 6 to see who does what to whom.", "Compare 1 and 2 to see the plural."]
+}
+
 test "a medium or hard sheet has general advice, and no hints" {
   advice = advice_on(draw(make_puzzle(12, level: each(Level.medium, :hard))))
   expect advice.map(line => copy line[..6]) == ["Stuck?", "An end"]
 }
+
+// A question of my own.
 
 test "my own question is the last into the language, with the next letter and a line to write on" {
   (limit, letter) = each((none, "G"), (some(6), "E"))
@@ -135,6 +148,25 @@ test "my own question is the last into the language, with the next letter and a 
   expect not after.contains("tikebo fegi disra")
 }
 
+test "my own question gets the heading, if no other is into the language" {
+  plain = make_puzzle(12, 6, :easy)
+  expect not draw(plain).contains("Translate into Ratilhu")
+  expect words_under(draw(ask_in_english(plain, "The ghost jumps.")), "Translate into Ratilhu")[..2]
+    == ["B", "The ghost jumps."]
+}
+
+test "a sheet that has no room for my own question is shrunk to fit" {
+  svg = draw(ask_in_english(make_puzzle(6, level: :easy), "The foxes will tickle the pirate."))
+  expect after_marker(svg, "G")[0] == "The foxes will tickle the pirate."
+  expect height_of(svg) == 1123 and view_of(svg).1 > 1123
+  expect written_on(svg).all(piece => piece.y <= view_of(svg).1 - 48)
+}
+
+test "a withheld question of my own leaves no trace on the sheet" {
+  plain = make_puzzle(12, 6)
+  expect draw(ask_in_english(plain, "The cat scared the sailors.")) == draw(plain)
+}
+
 test "repeating a question is refused, with the letter that it has on that sheet" (
   seed: u64,
   limit: Limit?,
@@ -149,30 +181,4 @@ test "repeating a question is refused, with the letter that it has on that sheet
       and after_marker(svg, letter)[0]
         == if direction == :from_english { english } else { test.words.join(" ") }
   }
-}
-
-test "my own question gets the heading, if no other is into the language" {
-  plain = make_puzzle(12, 6, :easy)
-  expect not draw(plain).contains("Translate into Ratilhu")
-  expect words_under(draw(ask_in_english(plain, "The ghost jumps.")), "Translate into Ratilhu")[..2]
-    == ["B", "The ghost jumps."]
-}
-
-test "a withheld question of my own leaves no trace on the sheet" {
-  plain = make_puzzle(12, 6)
-  expect draw(ask_in_english(plain, "The cat scared the sailors.")) == draw(plain)
-}
-
-test "an easy sheet gains a hint for an ending that only my own question uses" {
-  plain = make_puzzle(0, 6, :easy)
-  expect advice_on(draw(plain)) == ["Compare 1 and 2 to see the plural."]
-  expect advice_on(draw(ask_in_english(plain, "The king chases the ghosts.")))
-    == ["Compare 5 and 6 to see who does what to whom.", "Compare 1 and 2 to see the plural."]
-}
-
-test "a sheet that has no room for my own question is shrunk to fit" {
-  svg = draw(ask_in_english(make_puzzle(6, level: :easy), "The foxes will tickle the pirate."))
-  expect after_marker(svg, "G")[0] == "The foxes will tickle the pirate."
-  expect height_of(svg) == 1123 and view_of(svg).1 > 1123
-  expect written_on(svg).all(piece => piece.y <= view_of(svg).1 - 48)
 }
