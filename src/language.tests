@@ -2,35 +2,7 @@ import ./rudeness { listed_pieces, rude_words_in }
 
 fn from_seed(seed: u64, level: Level? = none) -> Language { invent(seed, level).language }
 
-test "a language says each of its sentences in a different way, and politely" (
-  seed: u64,
-  level: Level?,
-) {
-  language = from_seed(seed, level)
-  said = language.vocabulary.sentences().map(sentence => language.say(sentence))
-  expect Set.of(said).size == said.size
-  for word in Set.of(said.flat_map(words => words)) {
-    expect word.bytes.all(letter => letter is 'a'..='z')
-    expect rude_words_in(word) == []
-  }
-}
-
-test "a language has its ten words, or eight at easy, and no stem hides another part" (
-  seed: u64,
-  level: Level?,
-) {
-  language = from_seed(seed, level)
-  words = language.vocabulary
-  expect Set.of(words.nouns).size == 4
-  expect Set.of(words.adjectives).size == if level == :easy { 0 } else { 2 }
-  expect Set.of(words.verbs).size == 4 and words.verbs.count(verb => verb.takes_object) == 2
-
-  lexicon = language.grammar.lexicon
-  for stem, letters in lexicon {
-    if stem is :ending(_) { continue }
-    expect lexicon.all((part, other) => part == stem or not letters.contains(other))
-  }
-}
+// Rules and vocabulary.
 
 test "seeds give different languages, with every order and case, and never two agreements" {
   languages = List.filled_by(60, seed => from_seed(u64(seed)))
@@ -39,26 +11,6 @@ test "seeds give different languages, with every order and case, and never two a
   expect Set.of(rules.map(each => each.order)).size == 6
   expect Set.of(rules.map(each => each.case)).size == 3
   expect rules.all(each => each.adjective_agreement == :bare or each.verb_agreement == :absent)
-}
-
-test is_usable {
-  ["miro", "balo"], ["ki", "da"] => true
-  ["miro", "daru"], ["ki", "da"] => false  // "da" is inside a stem.
-  ["mir", "lemir"], ["ki", "da"] => false  // "mir" is inside another stem.
-  ["mir", "dog"], ["ik", "ad"]   => false  // "dog" is English.
-  ["mira", "balo"], ["pe", "da"] => false  // "mira" and "pe" are rude together.
-}
-
-test "no listed piece is let through, in a stem or where parts are joined" {
-  piece = each(listed_pieces.words().list())
-  expect not is_usable(["q{piece}q"], ["xx"])
-  expect not is_usable(["q{piece[..1]}"], ["{piece[1..]}x"])
-  expect not is_usable(["q{piece[..1]}"], ["{piece[2..]}x", "{piece[1..2]}"])
-}
-
-test "a language's name is never rude" {
-  expect from_seed(184).name == "Zafurfo"  // Its first try is "Ganusni".
-  for seed in 0..1000 { expect rude_words_in(from_seed(u64(seed)).name) == [] }
 }
 
 test "a graded language keeps to its level, and the seed chooses the rest" {
@@ -89,6 +41,60 @@ test "a graded language keeps to its level, and the seed chooses the rest" {
 
   expect found == expected
 }
+
+test "a language has its ten words, or eight at easy, and no stem hides another part" (
+  seed: u64,
+  level: Level?,
+) {
+  language = from_seed(seed, level)
+  words = language.vocabulary
+  expect Set.of(words.nouns).size == 4
+  expect Set.of(words.adjectives).size == if level == :easy { 0 } else { 2 }
+  expect Set.of(words.verbs).size == 4 and words.verbs.count(verb => verb.takes_object) == 2
+
+  lexicon = language.grammar.lexicon
+  for stem, letters in lexicon {
+    if stem is :ending(_) { continue }
+    expect lexicon.all((part, other) => part == stem or not letters.contains(other))
+  }
+}
+
+// Spelling.
+
+test "a language says each of its sentences in a different way, and politely" (
+  seed: u64,
+  level: Level?,
+) {
+  language = from_seed(seed, level)
+  said = language.vocabulary.sentences().map(sentence => language.say(sentence))
+  expect Set.of(said).size == said.size
+  for word in Set.of(said.flat_map(words => words)) {
+    expect word.bytes.all(letter => letter is 'a'..='z')
+    expect rude_words_in(word) == []
+  }
+}
+
+test is_usable {
+  ["miro", "balo"], ["ki", "da"] => true
+  ["miro", "daru"], ["ki", "da"] => false  // "da" is inside a stem.
+  ["mir", "lemir"], ["ki", "da"] => false  // "mir" is inside another stem.
+  ["mir", "dog"], ["ik", "ad"]   => false  // "dog" is English.
+  ["mira", "balo"], ["pe", "da"] => false  // "mira" and "pe" are rude together.
+}
+
+test "no listed piece is let through, in a stem or where parts are joined" {
+  piece = each(listed_pieces.words().list())
+  expect not is_usable(["q{piece}q"], ["xx"])
+  expect not is_usable(["q{piece[..1]}"], ["{piece[1..]}x"])
+  expect not is_usable(["q{piece[..1]}"], ["{piece[2..]}x", "{piece[1..2]}"])
+}
+
+test "a language's name is never rude" {
+  expect from_seed(184).name == "Zafurfo"  // Its first try is "Ganusni".
+  for seed in 0..1000 { expect rude_words_in(from_seed(u64(seed)).name) == [] }
+}
+
+// A seed's four languages.
 
 test "a seed's four languages share no name, and no stem's spelling" {
   for seed in 0..300 {

@@ -6,6 +6,13 @@ import ./rudeness { rude_words_on }
 import ./samples { Limit, ask_in_english, shortened_puzzle, with_sample_question }
 import ./sheet
 
+fn expect_polite_pages(made: Puzzle) {
+  expect rude_words_on(sheet.draw(made)) == []
+  expect rude_words_on(key.draw(made)) == []
+}
+
+// Size and margins.
+
 test "a page is A4 however much is on it, and shows all of it with a margin" (lines: u8) {
   var page = Page(make_puzzle(0), "Test")
   for at in 0..Int(lines) { page.line(:body, "Line {at}") }
@@ -22,6 +29,23 @@ test "a page is A4 however much is on it, and shows all of it with a margin" (li
   expect (view_width * 1123 - view_height * 794).abs() < 1123
 }
 
+test "with my own question, each page is one polite A4, and shows all that's on it" (
+  seed: u64,
+  limit: Limit?,
+  level: Level?,
+  choice: u16,
+) {
+  set_time_limit(120s)
+  made = with_sample_question(shortened_puzzle(seed, limit, level), choice)
+  expect_polite_pages(made)
+  for svg in [sheet.draw(made), key.draw(made)] {
+    expect (width_of(svg), height_of(svg)) == (794, 1123)
+    expect written_on(svg).all(piece => piece.y <= view_of(svg).1 - margin)
+  }
+}
+
+// The heading.
+
 test "the numbers at the top of either page make that same puzzle again" (
   seed: u64,
   limit: Limit,
@@ -35,26 +59,6 @@ test "the numbers at the top of either page make that same puzzle again" (
   expect numbers[0] == numbers[1] and named[0] == named[1]
   expect make_puzzle(numbers[0][0], numbers[0].get(1).map(count => Size(count)), named[0].first())
     == made
-}
-
-fn expect_polite_pages(made: Puzzle) {
-  expect rude_words_on(sheet.draw(made)) == []
-  expect rude_words_on(key.draw(made)) == []
-}
-
-// Without the rude list, each of these seeds would have a slur or another rude word on its pages.
-test "a seed whose first spelling is rude has polite pages" {
-  expect_polite_pages(make_puzzle(each(7, 249, 1007, 1040, 1750, 54084, 69821)))
-}
-
-test "a key whose rival could spell a rude word is polite" {
-  (seed, limit) = each((u64(747), 7), (2414, 5), (4286, 6))
-  expect_polite_pages(make_puzzle(seed, limit))
-}
-
-test "nothing on either page is rude" (seed: u64, limit: Limit, level: Level?) {
-  set_time_limit(120s)
-  expect_polite_pages(shortened_puzzle(seed, limit, level))
 }
 
 test "both pages quote my own question at the top, above the rest of their heading" {
@@ -71,17 +75,19 @@ test "both pages quote my own question at the top, above the rest of their headi
   }
 }
 
-test "with my own question, each page is one polite A4, and shows all that's on it" (
-  seed: u64,
-  limit: Limit?,
-  level: Level?,
-  choice: u16,
-) {
+// Rude words.
+
+test "nothing on either page is rude" (seed: u64, limit: Limit, level: Level?) {
   set_time_limit(120s)
-  made = with_sample_question(shortened_puzzle(seed, limit, level), choice)
-  expect_polite_pages(made)
-  for svg in [sheet.draw(made), key.draw(made)] {
-    expect (width_of(svg), height_of(svg)) == (794, 1123)
-    expect written_on(svg).all(piece => piece.y <= view_of(svg).1 - margin)
-  }
+  expect_polite_pages(shortened_puzzle(seed, limit, level))
+}
+
+// Without the rude list, each of these seeds would have a slur or another rude word on its pages.
+test "a seed whose first spelling is rude has polite pages" {
+  expect_polite_pages(make_puzzle(each(7, 249, 1007, 1040, 1750, 54084, 69821)))
+}
+
+test "a key whose rival could spell a rude word is polite" {
+  (seed, limit) = each((u64(747), 7), (2414, 5), (4286, 6))
+  expect_polite_pages(make_puzzle(seed, limit))
 }
