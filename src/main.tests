@@ -162,7 +162,7 @@ test "a message about withheld tests names its level" with scenarios {
   })
 }
 
-test "a test that's only withheld for a beginner's sake isn't called unsettled" with scenarios {
+test "the message just says “withheld”, since a withheld test may be a settled one" with scenarios {
   made = make_puzzle(6, 6)
   rivals = solver.fitting_grammars(made.examples)
   expect made.withheld().any(each => solver.first_dissent(rivals, each.test) is none)

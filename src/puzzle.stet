@@ -148,7 +148,7 @@ pub fn pose(
   }
 }
 
-// The user's own reaches it through this, which decides in the same way.
+// The user's own question reaches a Puzzle through this, which judges it as `pose` would.
 pub fn Puzzle.with_own_question(self, asked: Sentence) -> Puzzle {
   proved require @own_question is none and is_well_formed(asked)
   proved require every pair in @examples + @seed_tests { pair.sentence != asked }
