@@ -1,74 +1,91 @@
 # Decode an Invented Language
 
-Makes translation puzzles for a linguistics club. From a seed it invents a tiny language, picks about
-eight example sentences, and saves two A4 pages as SVG: a sheet with six test sentences, and a key
-that explains the grammar and splits each word into labeled parts. Seed 12 begins:
+This program makes translation puzzles for a linguistics club. Each puzzle is in a tiny language that
+was invented for it, so nobody can have seen it before. Solvers study about eight example sentences,
+work out the words and the grammar, and then translate six more sentences, which are called the tests.
+
+You get two pages: a sheet to hand out, and a key that explains the grammar and splits each word into
+labeled parts. A number called the seed decides the puzzle. The examples of seed 12 begin like this:
 
     pudubo napum              The frog sleeps.
     pudubora fegi gonem       The frogs scare the tiger.
     redesra pudubora bidam    The tiny frogs sneeze.
 
-## Running it
+## Making and printing a puzzle
+
+You need the Stet toolchain. In this folder, build the program once, and then give it a seed:
 
     stet build -o tmp/decode
+    tmp/decode 12 -o out
 
-    tmp/decode 12 -o out                    # saves out/puzzle-12.svg and out/puzzle-12-key.svg
-    tmp/decode -o out                       # a new puzzle, whose seed is printed on its pages
-    tmp/decode 12 -o out --max-examples 6   # a shorter one, whose key says what was withheld and why
-    tmp/decode 12 -o out --level easy       # saves out/puzzle-12-easy.svg and its key
-    tmp/decode 12 -o out --level all        # easy, medium and hard: six pages for one meeting
-    tmp/decode 12 -o out --ask "The sailors will scare the tiny cat."   # adds a question of your own
+It saves the sheet and the key in the folder `out`, and prints their names:
 
-Without `-o` it saves in the working folder. Open the files in a browser to print them, on A4 or
-scaled to fit. The exit code is 1 if `--max-examples` leaves no fair test, 2 for a wrong command line,
-and 3 if a page can't be saved. The files' names are printed once all are saved. With
-`--level all`, a limit that leaves any level without a test saves nothing. The message about a limit
-that's too low names the seed, even one that was drawn, and a limit that works. An option that's given
-twice makes the command line wrong, even if both values are the same.
+    out/puzzle-12.svg
+    out/puzzle-12-key.svg
 
-Words and names avoid a fixed list of rude pieces. No list is complete, so a sheet is still worth
-reading before it's handed out.
+Open each file in a web browser and print it, either on A4 or scaled to fit your paper. The invented
+words avoid a list of rude pieces, but no list is complete, so read a sheet before you hand it out.
+
+Here are the other things that you can ask for. Without `-o`, the pages go in the working folder.
+
+| Command | What it does |
+|-|-|
+| `tmp/decode -o out` | It draws a new seed, which is printed on both pages. |
+| `tmp/decode 12 -o out --level easy` | It makes an easy puzzle, and saves it as `puzzle-12-easy.svg`. |
+| `tmp/decode 12 -o out --level all` | It makes an easy, a medium and a hard puzzle, for one meeting. |
+| `tmp/decode 12 -o out --max-examples 6` | It makes a shorter puzzle, with at most six examples. |
+| `tmp/decode 12 -o out --ask "The cats sleep."` | It adds a question of your own. |
 
 To make a puzzle again, give the seed that's on its pages, and the level if they name one. If they
 also say "Shortened to 5 examples", add `--max-examples 5`. If they quote an "Extra question", give
 it to `--ask`.
 
-## Levels
+The exit code is 1 if `--max-examples` is too low, 2 if the command line is wrong, and 3 if a page
+can't be saved. Giving an option twice is wrong, even if both values are the same.
+
+### Levels
+
+A puzzle is ungraded unless you choose a level. A seed's three levels and its ungraded puzzle are four
+languages, with different names and stems.
 
 | Level | Its language |
 |-|-|
-| easy | subject before object, an ending on the object, and no present ending, agreement or adjective |
-| medium | never ergative, with agreement on adjectives or on verbs, but not both |
-| hard | both kinds of agreement, and never subject-verb-object |
-
-A seed's three levels and its ungraded puzzle are four languages, with different names and stems.
+| easy | The subject comes before the object, and the object takes an ending. There's no present ending, agreement or adjective. |
+| medium | Either adjectives or verbs agree with nouns, but not both. It's never ergative, which means marking a subject only if there's an object. |
+| hard | Both adjectives and verbs agree with nouns, and the order is never subject, verb, object. |
 
 A graded puzzle gives more clues. If a test's noun has an adjective, each of its endings is in some
 example on a noun with an adjective. At easy, each ending in a test has a minimal pair, which is two
 examples that differ only in what that ending shows, and a hint on the sheet says which two. A graded
 key stars each rule that the examples don't settle in full.
 
-## A question of your own
+### A shorter puzzle
 
-`--ask SENTENCE` adds a last question into the language, and the key answers it. The examples and the
-other questions stay as they are. It needs a seed, and works with `--max-examples` and any one level,
-but not `--level all`. The files' names gain "-ask" and the sentence's words, as in
-puzzle-12-ask-the-cats-sleep.svg, so each question has its own pages.
+Fewer examples may not be enough for all six tests. A test that would be unfair is withheld, which
+means that it's left off the sheet and the key says why. If a limit would leave no test, nothing is
+saved, and a message names the seed and a limit that works. With `--level all`, that happens if any
+level would have no test.
 
-The sentence uses the words in the key's dictionary: a subject, a verb in any tense, and an object if
-the verb takes one, with at most one adjective and no noun twice. Capitals, extra spaces and a missing
-full stop don't matter. For any other sentence, nothing is saved and the exit code is 2.
+### A question of your own
 
-Your question has to be as fair as the others:
-- If the examples don't settle it, it's withheld. A message tells you, and the key says why. That
-  happens to a few sentences in a hundred, and far more often in a shortened puzzle.
-- If it's an example, or the answer to a question into English, the sheet would give it away. Nothing
-  is saved, and the exit code is 2.
-- If it's already a question into the language, it's refused in the same way, with that one's letter.
+`--ask` adds your sentence as the last question into the language, and the key answers it. The examples
+and the other questions stay as they are. It needs a seed, and it works with `--max-examples` and any
+one level, but not with `--level all`. Each question gets its own files, such as
+`puzzle-12-ask-the-cats-sleep.svg`.
+
+Use the words in the key's dictionary to write a subject, a verb in any tense, and an object if the
+verb takes one, with at most one adjective and no noun twice. Capitals, extra spaces and a missing full
+stop don't matter. Any other sentence is refused, and so is one that's already an example or a question
+in either direction. Then nothing is saved, the exit code is 2, and a message says what's wrong or
+where the sheet has the sentence.
+
+Your question has to be as fair as the others. If the examples don't settle it, it's withheld, and a
+message tells you so. That happens to a few sentences in a hundred, and far more often in a shorter
+puzzle.
 
 ## How a puzzle is made
 
-The repertoire has 3,024 sets of rules:
+Each language takes its rules from a repertoire of 3,024 combinations:
 
 | Rule | Choices |
 |-|-|
@@ -82,74 +99,52 @@ The repertoire has 3,024 sets of rules:
 A grammar is a set of rules and a spelling for each stem and ending. The program solves its own
 puzzle from the whole words and their English, trying all the rules and every way to split the words.
 It adds contrasting examples until the grammars that fit agree on the tests, and then drops the
-examples that turn out to be spare.
+examples that turn out to be spare. NOTES.md has the finer rules.
 
 ## What's proved, and what's only tested
 
-Proved, for every puzzle that's made, where a question of your own counts as a test:
-- **A test has one answer, in both directions.** Every grammar in the repertoire that fits the
-  examples puts its English into the key's words, and none reads those words as another sentence.
-  Readings with a stem or an ending that no example shows aren't counted.
-- **Every stem and ending in a test is in the examples,** and each ending is on two different stems.
-- **A graded test has the clues** that "Levels" describes.
-- **No test is an example,** in either language.
-- **No sentence is asked twice,** in the same direction or in both.
-- **Every sentence follows the language's grammar:** the examples, the tests and the withheld tests.
-- **A test is withheld only if it fails one of the first three points, and the reason is true.**
-- **A graded language keeps to its level,** and a limit doesn't change the language.
-- **No two of a seed's four languages share a name or a stem's spelling.**
-- **Hints are true.** An easy puzzle has one for each ending in its posed tests, and no others. Each
-  names a minimal pair for its ending.
-- **Stars are true.** A rule earns one just if some grammar that fits the examples would have a
-  different line in the key, or none.
-- **No example is padding.** Without any one of them, a posed test would have to be withheld, or
-  another example would have nothing close to be compared with.
-- **Your own question is the sentence that you typed,** apart from capitals, spaces and the full stop.
-  Unless it's withheld, it's the last question into the language. Adding it to a puzzle doesn't change
-  the language, the examples or the other questions.
-- Any sentence that a puzzle could use in that language is understood. It's refused just if it's an
-  example or one of the sheet's questions, in either direction.
-- There's at least one test, and no more examples than the limit.
-- Each posed test becomes a question, and there are no other questions.
-- Of the drafts that are compared for a shortened puzzle, the one picked has the most tests within the
-  limit. That every draft is compared, and that the one picked is saved, is only tested.
-- The files' names are printed only after the saving, so a closed output pipe can't cut it short.
+A proof covers every puzzle that the program makes, while testing tries only some of them. To check
+both, run `stet prove --thorough` and `stet test --thorough --scripts`.
 
-The proofs have these limits:
-- **They start after the command line is read.** It's only tested that your seed, level, limit and
-  sentence are passed on, and that `--ask` adds to the same puzzle that you'd get without it.
-- **They stop before the pages are drawn.** Putting the sentences, hints, stars and reasons on the
-  pages is only tested.
-- They trust the code's own definitions of the grammar rules and their wording, English sentences,
-  minimal pairs, close contrasts, which sentences a puzzle could use, and what typing is ignored.
-- They don't say that a run finishes, or that it never crashes.
+### What's proved
 
-The compiler checks that making and drawing a puzzle read no clock, file or outside random number.
+A question of your own counts as a test here.
 
-Only tested:
-- Each rule means what the table above and the key say. All 3,024 sets of rules are compared with a
+- **Every test is fair.** All the grammars in the repertoire that fit the examples give the same answer,
+  in both directions. The examples show every stem that it needs, and every ending on two stems.
+- **A test is withheld only if it's unfair** or lacks a clue that its level promises, and the reason is
+  true. At least one test is always left, and there are no more examples than your limit.
+- **Every sentence follows the language's grammar,** even one that's withheld.
+- **Nothing is repeated or spare.** Each test that isn't withheld is asked once, and none is an example.
+  Without any one example, a test would be unfair or another example would lose its only close contrast.
+- **Levels are as described above,** with their clues, and the hints and stars are true. No two of a
+  seed's four languages share a name or a stem, and a limit doesn't change the language.
+- **Your own question is the sentence that you typed,** and adding it changes no example or other
+  question. A sentence that a puzzle could use is refused only if the sheet already has it.
+
+### Where the proofs stop
+
+The proofs are about the puzzle that the program works out. They start after the command line is read,
+and stop before the pages are drawn. They don't say that a run finishes, or that it never crashes.
+
+"Fair" only counts the grammars in the repertoire, and leaves out readings that need a stem or an
+ending that no example shows. A solver may still think of a rule that the repertoire lacks.
+
+The proofs also trust the program's own definitions of the grammar rules and their wording, English
+sentences, minimal pairs, close contrasts, the sentences that a puzzle could use, and what typing is
+ignored.
+
+### What's only tested
+
+- **Those definitions are right.** For instance, all 3,024 sets of rules are compared with a separate
   model that translates from the key's wording alone.
-- A close contrast is what NOTES.md says, and each example has one.
-- A minimal pair is what NOTES.md says, a hint names the first one, and a missing clue names the test's
-  first such ending. These are compared with a separate model.
-- No two puzzles share a file name, and two questions can be asked at once in one folder.
-- `--level all` saves what three runs would, or else nothing, and suggests the smallest limit that works.
-- The seed and the limit that a message suggests do make a puzzle, and a repeated option saves nothing.
-- A seed makes a puzzle at all, with six different tests, and none withheld unless you limit the
-  examples. The examples chosen under a limit may settle fewer tests than others would.
-- The English has the right form of every noun and verb, and no two meanings share a sentence.
-- `--ask` ignores just what it should, refuses a word that the language lacks, two adjectives or a noun
-  twice, and says what's wrong. Your question gets the next letter, and a withheld one is listed once.
-  A repeated question is refused with the letter that it has on that sheet.
-- The pages are right. The tests read back the sheet's sentences, and the key's tiles, labels, rules,
-  dictionary and reasons for withholding. Withheld tests are read back as answers are. How the pages
-  look isn't tested, beyond their size and margins, and the colors and spacing of the key's rows.
-- No word or language name on either page has a piece from the rude list, even in a rival's words
-  that the key quotes. Each piece is tried, against a second copy of the list.
-- About sixty seeds' sheets, full and shortened, are byte for byte what they were before that list grew.
-  Their keys are what they were before there were levels. Twelve seeds' graded pages are what they
-  were before there was `--ask`, apart from three languages that could spell a rude piece.
-- Seed 579, which a careless search makes slow, takes under three times as long as seed 12.
-- What's printed at the top of either page makes the same puzzle again. A withheld question of your own
-  isn't quoted there, since the sheet is the same without it.
-- A language's vocabulary and spelling keep to the rules in NOTES.md.
+- **The pages show the puzzle correctly,** with its sentences, labels, rules, dictionary, hints, stars
+  and reasons, and with no word that has a piece from the rude list. How they look isn't tested, beyond
+  their size and margins and the key's colors and spacing.
+- **The command does what you ask.** That covers using your seed and options, adding your question to
+  the same puzzle that you'd get without it, giving each puzzle its own files, and the messages.
+- **A seed makes a puzzle at all,** with six tests unless you set a limit, a close contrast for each
+  example, and words that keep to NOTES.md. Under a limit, the program uses the best of the drafts that
+  it tries, so other examples might settle more tests.
+- **A seed keeps its pages.** About sixty seeds' pages are checked byte for byte, and a page's heading
+  is enough to make its puzzle again.
