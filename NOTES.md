@@ -32,7 +32,7 @@ None.
     exception is a piece that's added to the rude list. Then a seed keeps its ungraded sheets if that
     language can't spell the piece, and its graded sheets if none of its four languages can.
 15. Two different puzzles never get the same file name or the same heading. Both pages are headed
-    with the seed, any level, the number of examples if it's shortened, and any extra question.
+    with the seed, any level, the number of examples if it's shortened, and any posed `--ask` question.
 
 ## Other rules
 Languages:
@@ -48,6 +48,7 @@ Languages:
   stems followed by up to two of its endings, has one of those pieces.
 
 Examples and tests:
+- No two meanings share an English sentence, so every noun shows its number and every verb its tense.
 - A close contrast differs in at most two things: a word, a number, a tense, or who acts on whom.
   Changing to a verb with an object is one thing, and that includes the object's noun.
 - A minimal pair is two examples whose meanings differ only by swapping subject and object (case), in
@@ -71,10 +72,14 @@ Pages:
   rival has agreement.
 
 The command:
+- The files' names are printed only once all are saved, so a closed output can't cut the saving short.
+- `--level all` saves what three runs would, and its advice is the smallest limit that suits all three.
 - Saving a puzzle again replaces its files. Their names have `-maxN` under any limit, and the words of
   an `--ask` sentence in small letters, however it's typed and even if it's withheld.
 - The `--ask` sentence is checked before the limit on examples. A word that the language lacks is
   reported before any other mistake, in small letters. A noun's singular and plural are the same noun.
+- An `--ask` sentence that's already a question is refused with the letter that it has on that sheet,
+  at that level and limit.
 - If the `--ask` sentence is withheld, the sheet is the one without `--ask`, and the message about
   withheld tests counts it. If it's one of the puzzle's withheld tests, it isn't refused, and it's
   listed and counted once.

@@ -110,13 +110,14 @@ both, run `stet prove --thorough` and `stet test --thorough --scripts`.
 
 A question of your own counts as a test here.
 
-- **Every test is fair.** All the grammars in the repertoire that fit the examples give the same answer,
-  in both directions. The examples show every stem that it needs, and every ending on two stems.
+- **Every test on the sheet is fair.** All the grammars in the repertoire that fit the examples give the
+  key's answer, in both directions. The examples show each of its stems, and each ending on two stems.
 - **A test is withheld only if it's unfair** or lacks a clue that its level promises, and the reason is
   true. At least one test is always left, and there are no more examples than your limit.
 - **Every sentence follows the language's grammar,** even one that's withheld.
 - **Nothing is repeated or spare.** Each test that isn't withheld is asked once, and none is an example.
-  Without any one example, a test would be unfair or another example would lose its only close contrast.
+  Without any one example, a test would have to be withheld, or another example would have nothing
+  close to be compared with.
 - **Levels are as described above,** with their clues, and the hints and stars are true. No two of a
   seed's four languages share a name or a stem, and a limit doesn't change the language.
 - **Your own question is the sentence that you typed,** and adding it changes no example or other
