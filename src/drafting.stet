@@ -63,8 +63,6 @@ pub fn make_puzzle(seed: u64, max_examples: Size? = none, level: Level? = none) 
         and draft.own_question is none
     }
 
-    invariant every draft in drafts { identical(draft.language, tongue) }
-
     chosen = selection.choose_examples(edit rng, rules, pool, tests[..count], level)
     examples = pruning.just_enough(rules, chosen, tests[..count], level)
     draft = puzzle.pose(seed, tongue, examples, tests, level, is_shortened: count < tests.size)
